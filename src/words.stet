@@ -1,0 +1,129 @@
+// Splits text into words, and finds where a term appears among them.
+import unicode
+
+// A run of letters and digits, or else one symbol, such as a comma.
+pub data Word {
+  before: Text,  // A space, a hyphen or nothing, which joins it to the previous word.
+  text: Text,    // As it was written.
+  key: Text,     // The same for every way of writing it, as in "H₂O" and "h2o".
+  offset: Size,  // Where it begins in the text that was split.
+}
+
+pub fn is_word_char(c: Char) -> Bool {
+  unicode.is_letter(c)
+    or unicode.category(c) is :decimal_number | :other_number | :nonspacing_mark | :spacing_mark
+}
+
+// A point or a comma between digits is part of a number, so "5" doesn't appear in "3.5".
+fn is_inside_number(chars: [Char], at: Size) -> Bool {
+  chars[at] is '.' | ','
+    and 0 < at < chars.size - 1
+    and chars[at - 1].is_digit()
+    and chars[at + 1].is_digit()
+}
+
+// A hyphen between words counts as a space. Between digits, it's a range or a minus sign.
+fn is_joining_hyphen(chars: [Char], at: Size) -> Bool {
+  chars[at] is '-' | '\u{2010}' | '\u{2011}'
+    and 0 < at < chars.size - 1
+    and is_word_char(chars[at - 1])
+    and is_word_char(chars[at + 1])
+    and not (chars[at - 1].is_digit() and chars[at + 1].is_digit())
+}
+
+// Word processors change quotes and dashes as people type, so all of their shapes are alike.
+fn key_of(text: Str) -> Text {
+  match text {
+    "‘" | "’" => "'"
+    "“" | "”" => "\""
+    "‐" | "‑" | "–" | "−" => "-"
+    else => unicode.name_key(unicode.nfkc(text))
+  }
+}
+
+pub fn split(text: Str) -> List<Word> {
+  chars = text.char_list()
+  var words = List<Word>(), before = "", offset = 0, at = 0
+  while at < chars.size {
+    first = chars[at]
+    is_separator = first.is_space() or is_joining_hyphen(chars, at)
+    start = offset
+    offset += first.utf8_size()
+    at += 1
+    if is_separator {
+      before = if first.is_space() { " " } else { "{first}" }
+      continue
+    }
+
+    while is_word_char(first)
+        and at < chars.size
+        and (is_word_char(chars[at]) or is_inside_number(chars, at)) {
+      offset += chars[at].utf8_size()
+      at += 1
+    }
+
+    written = text[start..offset]
+    words.push(Word { before, text: written, key: key_of(written), offset: start })
+    before = ""
+  }
+
+  words
+}
+
+// Puts words back together as they were written, with nothing before the first.
+pub fn join(words: [Word]) -> Text {
+  var text = ""
+  for at, word in words {
+    if at > 0 { text.add(word.before) }
+    text.add(word.text)
+  }
+
+  text
+}
+
+// Knows only regular English plurals. Short words are left out, so "as" isn't the plural of "a".
+fn is_plural_of(plural: Str, singular: Str) -> Bool {
+  if singular.size < 3 or plural.size <= singular.size { return false }
+  if plural.strip_prefix(singular) is some(ending) {
+    takes_es = ["s", "x", "z", "ch", "sh", "o"].any(last => singular.ends_with(last))
+    return ending == "s" or (ending == "es" and takes_es)
+  }
+
+  plural.strip_suffix("ies") is some(root) and singular.strip_suffix("y") == root
+}
+
+// Compares two keys, and counts a word's plural as the same word.
+pub fn is_same_word(a: Str, b: Str) -> Bool {
+  claim if a == b { result }
+
+  a == b or is_plural_of(a, b) or is_plural_of(b, a)
+}
+
+// Says whether the words from `start` on spell `term`, which is a list of keys.
+pub fn appears_at(words: [Word], term: [Text], start: Int) -> Bool {
+  claim result
+    == (0 <= start <= words.size - term.size
+      and every i in 0..term.size { is_same_word(words[start + i].key, term[i]) })
+
+  if start < 0 or start > words.size - term.size { return false }
+  for i, key in term {
+    if not is_same_word(words[start + i].key, key) { return false }
+  }
+
+  true
+}
+
+// Returns where each appearance of `term` starts, in order.
+pub fn appearances(words: [Word], term: [Text]) -> List<Size> {
+  claim every start in result { appears_at(words, term, start) }
+  claim every start in 0..words.size {
+    if appears_at(words, term, start) { result.has(start) }
+  }
+
+  var starts = List<Size>()
+  for start in 0..words.size {
+    if appears_at(words, term, start) { starts.push(start) }
+  }
+
+  starts
+}

@@ -1,0 +1,34 @@
+fn keys(text: Str) -> List<Text> { split(text).map(word => word.key) }
+fn find(text: Str, term: Str) -> List<Size> { appearances(split(text), keys(term)) }
+
+test "words are split from symbols, and numbers stay whole" {
+  expect keys("Earth’s H₂O, at −3.5 °C")
+    == ["earth", "'", "s", "h2o", ",", "at", "-", "3.5", "°", "c"]
+  expect keys("water-vapor 10-20") == ["water", "vapor", "10", "-", "20"]
+  expect keys(" \u{a0}\t").is_empty()
+}
+
+test "a term appears in any case, and across a hyphen or an odd space" {
+  expect find("Water vapor, WATER-VAPOR and water\u{a0} vapor", "water vapor") == [0, 3, 6]
+  expect find("nai\u{308}ve", "na\u{ef}ve") == [0]
+  expect find("the cloud's edge", "cloud") == [1]
+}
+
+test "a term appears as its plural or its singular" {
+  expect find("clouds and a cloud", each("cloud", "clouds")) == [0, 3]
+  expect find("gases", "gas") == [0]
+  expect find("bodies of water", "body of water") == [0]
+}
+
+test "a term doesn't appear inside another word or number" {
+  expect find("drain the rainfall", "rain").is_empty()
+  expect find("3.5 or 1,500", each("5", "500", "3")).is_empty()
+  expect find("as rates", each("a", "rat")).is_empty()
+  expect find("water", "water vapor").is_empty()
+}
+
+test "splitting loses nothing but extra spaces" (text: Text) {
+  words = split(text)
+  expect join(words) == unicode.words(text).join(" ")
+  expect words.all(word => text[word.offset..].starts_with(word.text))
+}
