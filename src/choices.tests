@@ -1,0 +1,28 @@
+import ./helpers { phrase, texts }
+
+fn vapor(wrong: Str) -> Choices {
+  Choices(phrase("water vapor"), [phrase("vapor"), phrase("Vapor")], [phrase(wrong)])
+}
+
+test "case, spacing, hyphens, quotes and final punctuation don't matter" {
+  typed = each("water vapor", "  Water   VAPOR ", "water-vapor", "“water vapor.”", "vapor!")
+  expect vapor("smoke").accepts(phrase(typed))
+}
+
+test "anything else does" {
+  typed = each("smoke", "water", "watervapor", "water vapour", "not vapor", "vapor, smoke")
+  expect not vapor("smoke").accepts(phrase(typed))
+}
+
+test "signs and decimal points matter" {
+  (a, b) = each(("-40", "40"), ("3.5", "35"), (".5", "5"), ("Na+", "Na"), ("1-2", "1 2"))
+  expect phrase(a).keys != phrase(b).keys
+}
+
+test "a wrong choice that would be accepted is refused, however it's written" {
+  wrong = each("water vapor", "Water-Vapor", "VAPOR")
+  expect vapor(wrong) fails WrongButAccepted { .. }
+}
+
+expect texts(vapor("smoke").accepted()) == ["water vapor", "vapor"]
+expect Phrase.read(each("", " ", "?", "\"...\"")) is none
