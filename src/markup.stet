@@ -1,0 +1,134 @@
+// Reads the teacher's markup: `# Heading`, paragraphs, and marks like `[term | also | !wrong]`.
+import ./choices { Phrase }
+import ./lines { Problem }
+
+pub data Mark {
+  line: Int,
+  start: Size,  // `start..end` is where the term is in its block's text.
+  end: Size,
+  term: Phrase,
+  others: List<Phrase>,
+  wrong: List<Phrase>,
+}
+
+// A heading or a paragraph. Its text has each mark's term in place of the mark.
+pub data Block { is_heading: Bool, text: Text = "", marks: List<Mark> = [] }
+
+// One of the parts of a mark that `|` separates.
+data Part { text: Text = "", is_wrong: Bool = false }
+
+// A mark whose `]` hasn't been reached yet.
+data OpenMark { line: Int, parts: List<Part> = [], last: Part = Part {} }
+
+fn OpenMark.add(edit self, c: Char, is_escaped: Bool) {
+  if c == '|' and not is_escaped {
+    @parts.push(replace(edit @last, Part {}))
+  } else if c == '!' and not is_escaped and @last.text.is_blank() {
+    @last.is_wrong = true
+  } else {
+    @last.text.push_char(c)
+  }
+}
+
+fn Block.close_mark(edit self, open: OpenMark) {
+  line = open.line
+  parts = open.parts + [open.last]
+  if parts[0].is_wrong {
+    fail Problem { line, message: "a mark begins with its term, and not with a wrong choice" }
+  }
+
+  var accepted = List<Phrase>(), wrong = List<Phrase>()
+  for part in parts {
+    phrase = Phrase.read(part.text) else fail Problem { line, message: "a mark has an empty part" }
+    if part.is_wrong { wrong.push(phrase) } else { accepted.push(phrase) }
+  }
+
+  // Spaces inside the brackets are only there to make the mark easier to read.
+  start = @text.size
+  @text.add(parts[0].text.trim())
+  @marks.push(Mark {
+    line,
+    start,
+    end: @text.size,
+    term: accepted[0],
+    others: accepted[1..],
+    wrong,
+  })
+}
+
+// Pairs each character with whether a backslash made it plain text.
+fn unescape(text: Str) -> List<(Char, Bool)> {
+  var chars = List<(Char, Bool)>()
+  for c in text.chars {
+    if chars.last() == ('\\', false) and c is '[' | ']' | '|' | '!' | '#' | '\\' {
+      chars[chars.size - 1] = (c, true)
+    } else {
+      chars.push((c, false))
+    }
+  }
+
+  chars
+}
+
+// A mark can run over the end of a line, but not past the end of its block.
+fn read_block(texts: [Text], first_line: Int, is_heading: Bool) -> Block {
+  var block = Block { is_heading }
+  var open: OpenMark? = none
+  for index, text in texts {
+    line = first_line + index
+    for (c, is_escaped) in unescape("{text} ") {
+      if c.is_unsafe_to_print() {
+        fail Problem { line, message: "there's a control character" }
+      }
+
+      if c == '[' and not is_escaped {
+        if is_heading {
+          fail Problem { line, message: "a heading can't have a mark" }
+        }
+
+        if open is some(mark) { fail unclosed(mark) }
+        open = OpenMark { line }
+      } else if c == ']' and not is_escaped {
+        mark = open.take() else fail Problem { line, message: "there's a ] with no [ before it" }
+        block.close_mark(mark)
+      } else if edit open is some(mark) {
+        mark.add(c, is_escaped)
+      } else {
+        block.text.push_char(c)
+      }
+    }
+  }
+
+  if open is some(mark) { fail unclosed(mark) }
+  block
+}
+
+fn unclosed(mark: OpenMark) -> Problem {
+  Problem { line: mark.line, message: "there's a [ with no ] to close it" }
+}
+
+// "#1" can begin a line of a paragraph, since a heading has a space after its number signs.
+fn heading_text(line: Str) -> Str? {
+  (signs, rest) = line.cut(' ')
+  if not signs.is_empty() and signs.bytes.all(byte => byte == '#') { rest } else { none }
+}
+
+pub fn read(text: Str) -> List<Block> {
+  texts = lines.split(text)
+  var blocks = List<Block>(), at = 0
+  while at < texts.size {
+    start = at
+    at += 1
+    if heading_text(texts[start]) is some(heading) {
+      blocks.push(read_block([heading], start + 1, is_heading: true))
+    } else if not texts[start].is_empty() {
+      while at < texts.size and not texts[at].is_empty() and heading_text(texts[at]) is none {
+        at += 1
+      }
+
+      blocks.push(read_block(texts[start..at], start + 1, is_heading: false))
+    }
+  }
+
+  blocks
+}

@@ -1,0 +1,39 @@
+import ./helpers { texts }
+
+fn outline(text: Str) -> List<(Bool, Text)> {
+  read(text).map(block => (block.is_heading, block.text.trim()))
+}
+
+fn problem(text: Str) -> Text {
+  _ = read(text) catch e { return "{e.line}: {e.message}" }
+  "none"
+}
+
+test "blank lines and headings separate paragraphs" {
+  expect outline("# Rain\nIt falls.\n#1 is wet.\n\n\nIt [runs].\n## Snow")
+    == [(true, "Rain"), (false, "It falls. #1 is wet."), (false, "It runs."), (true, "Snow")]
+}
+
+test "a mark has a term, other answers and wrong choices, and can span lines" {
+  block = read("\nSee [ water\nvapor | !smoke | vapor |! fog ], a gas.")[0]
+  mark = block.marks[0]
+  expect block.text == "See water vapor, a gas. "
+  expect block.text[mark.start..mark.end] == "water vapor" and mark.line == 2
+  expect texts(mark.others) == ["vapor"] and texts(mark.wrong) == ["smoke", "fog"]
+}
+
+test "a backslash makes the markup's own characters plain" {
+  block = read(`\# \[1\] a|b! c\d \\[x\|y | \!z]`)[0]
+  expect block.text == `# [1] a|b! c\d \x|y `
+  expect texts(block.marks[0].others) == ["!z"]
+}
+
+test "each mistake is reported with its line" {
+  expect problem("a\nb [rain\nc\n\nd]") == "2: there's a [ with no ] to close it"
+  expect problem("[rain\n[snow]") == "1: there's a [ with no ] to close it"
+  expect problem("a\n\nrain]") == "3: there's a ] with no [ before it"
+  expect problem(each("[]", "[rain|]", "[rain|!]", "[.]")) == "1: a mark has an empty part"
+  expect problem("[!rain]") == "1: a mark begins with its term, and not with a wrong choice"
+  expect problem("# The [rain]") == "1: a heading can't have a mark"
+  expect problem("a\u{1b}[2J") == "1: there's a control character"
+}
