@@ -1,4 +1,5 @@
 // What counts as a right answer for a blank, and what's offered as a wrong one.
+import unicode
 import ./words { Word }
 
 // A term or an answer. Two phrases are the same answer if their keys are equal.
@@ -17,6 +18,8 @@ pub fn Phrase.of_words(written: [Word]) -> Phrase? {
 }
 
 pub fn Phrase.read(text: Str) -> Phrase? { Phrase.of_words(words.split(text)) }
+
+pub fn Phrase.lowercase(self) -> Phrase { Phrase { text: unicode.lower(@text), keys: @keys } }
 
 pub fn Phrase.is_among(self, phrases: [Phrase]) -> Bool {
   claim result == any other in phrases { other.keys == @keys }

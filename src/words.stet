@@ -9,7 +9,7 @@ pub data Word {
   offset: Size,  // Where it begins in the text that was split.
 }
 
-pub fn is_word_char(c: Char) -> Bool {
+fn is_word_char(c: Char) -> Bool {
   unicode.is_letter(c)
     or unicode.category(c) is :decimal_number | :other_number | :nonspacing_mark | :spacing_mark
 }
@@ -79,6 +79,14 @@ pub fn join(words: [Word]) -> Text {
   }
 
   text
+}
+
+pub fn Word.is_symbol(self) -> Bool { not @text.chars.any(c => is_word_char(c)) }
+pub fn Word.ends_sentence(self) -> Bool { @key is "." | "!" | "?" }
+
+pub fn begins_sentence(words: [Word], at: Size) -> Bool {
+  previous = words[..at].last_where(word => word.ends_sentence() or not word.is_symbol())
+  previous?.ends_sentence() else true
 }
 
 // Knows only regular English plurals. Short words are left out, so "as" isn't the plural of "a".

@@ -1,0 +1,69 @@
+import ./helpers { texts }
+
+fn answers(text: Str) -> List<Text> {
+  Passage.read(text).blanks.map(blank => blank.choices.answer.text)
+}
+
+test "a term makes one blank in each paragraph where it's marked, in reading order" {
+  blanks = Passage.read("No rain or [snow], no [rain], no [rain].\n\nrain\n\nMore [rain].").blanks
+  expect blanks.map(blank => (blank.choices.answer.text, blank.paragraph, blank.starts))
+    == [("rain", 0, [1, 6, 9]), ("snow", 0, [3]), ("rain", 2, [1])]
+}
+
+test "all of a term's marks share their choices" {
+  blanks = Passage.read("A [gas | vapor | !solid].\n\nThe [Gas | !liquid].").blanks
+  expect blanks.size == 2
+  for blank in blanks {
+    expect texts(blank.choices.accepted()) == ["gas", "vapor"]
+    expect texts(blank.choices.wrong) == ["solid", "liquid"]
+  }
+}
+
+test "a plural that the blank hides is accepted" {
+  blank = Passage.read("A [cloud] joins other clouds.").blanks[0]
+  expect texts(blank.choices.accepted()) == ["cloud", "clouds"]
+}
+
+test "a wrong choice can't be accepted by any mark, or be hidden by the blank" {
+  expect Passage.read("A [gas | vapor].\n\nA [gas | !Vapor].") fails Problem {
+    line: 3,
+    message: `"Vapor" is both a wrong choice and an accepted answer for "gas"`,
+  }
+
+  expect Passage.read("A [cloud | !clouds] joins other clouds.") fails Problem { line: 1, .. }
+}
+
+test "a mark covers whole words" {
+  text = each("[photo]synthesis", "sun[light] is light", "3.[5]")
+  expect Passage.read(text) fails Problem { line: 1, .. }
+  expect answers("Two [cloud]s") == ["cloud"]
+}
+
+test "an answer loses a capital that only begins a sentence" {
+  expect answers("# Rain\n[Rain] falls. “[Water vapor]” rises.") == ["rain", "water vapor"]
+  expect answers("[Earth] spins. We live on Earth.") == ["Earth"]
+  expect answers("[DNA] twists. [Fe] rusts. [Newton | Newton] sat.") == ["DNA", "Fe", "Newton"]
+}
+
+table Token | text: Str {
+  open      | "["
+  close     | "]"
+  bar       | "|"
+  bang      | "!"
+  backslash | "\\"
+  hash      | "# "
+  newline   | "\n"
+  space     | " "
+  hyphen    | "-"
+  point     | "."
+  quote     | "'"
+  digit     | "3"
+  word      | "Éclair"
+  accent    | "\u{301}"
+  mark      | "[ice]"
+}
+
+test "any markup is either read or refused with one of its lines" (tokens: List<Token>) {
+  text = tokens.map(token => token.text).join("")
+  _ = Passage.read(text) catch e { expect 1 <= e.line <= text.count("\n") + 1 }
+}
