@@ -1,0 +1,53 @@
+// The word bank: each blank's answer, mixed with tempting wrong ones.
+import random
+import ./choices { Phrase }
+import ./passage { Blank }
+
+fn has_no_shared_answer(key: [Blank]) -> Bool {
+  key.all(blank => key.all(other => {
+    other.choices.answer.keys == blank.choices.answer.keys
+      or not blank.choices.accepts(other.choices.answer)
+  }))
+}
+
+// Picks a wrong choice for each blank that has one to spare. What's wrong for one blank is often
+// right for another, and would give that one a second right word, so it's passed over.
+fn pick_decoys(key: [Blank], edit rng: random.Rng) -> List<Phrase> {
+  claim every decoy in result {
+    every blank in key { not blank.choices.accepts(decoy) }
+  }
+
+  var decoys = List<Phrase>()
+  for blank in key {
+    usable = blank.choices.wrong.filter(choice => {
+      not choice.is_among(decoys) and key.all(other => not other.choices.accepts(choice))
+    })
+
+    if not usable.is_empty() { decoys.push(usable[rng.below(usable.size)]) }
+  }
+
+  decoys
+}
+
+// The bank is in alphabetical order, which says nothing about the order of the blanks.
+pub fn for_key(key: [Blank], edit rng: random.Rng) -> List<Phrase> {
+  require has_no_shared_answer(key)
+
+  // The bank has exactly one right word for each blank.
+  claim every blank in key {
+    any entry in result { entry.keys == blank.choices.answer.keys }
+  }
+
+  claim every blank in key {
+    every entry in result {
+      if blank.choices.accepts(entry) { entry.keys == blank.choices.answer.keys }
+    }
+  }
+
+  claim every i in 0..result.size {
+    every j in 0..i { result[i].keys != result[j].keys }
+  }
+
+  entries = key.map(blank => blank.choices.answer) + pick_decoys(key, edit rng)
+  choices.without_repeats(entries.sorted_by(entry => entry.keys[..]))
+}
