@@ -1,0 +1,100 @@
+// Notices what would give a blank's answer away: words that stay visible, and other blanks.
+import ./choices { Phrase }
+import ./passage { Blank, Passage }
+import ./words
+
+// Longer endings come first, since the first one that fits is removed.
+const endings: List<Text> = [
+  "ations", "ation", "ating", "ated", "ates", "ions", "ate", "ies", "ing", "ion", "al", "ed", "es",
+  "ic", "um", "us", "a", "e", "i", "s", "y",
+]
+
+// A rough guess at an English word's stem. It's only compared, so it needn't be a real word.
+fn stem(key: Str) -> Str {
+  for ending in endings {
+    if key.strip_suffix(ending) is some(root) and root.size >= 4 { return root }
+  }
+
+  key
+}
+
+// "rainfall" and "groundwater" are compounds of "rain" and "water", but "drain" isn't one.
+fn is_compound_of(key: Str, part: Str) -> Bool {
+  key.size >= part.size + 3
+    and ((part.size >= 3 and key.starts_with(part)) or (part.size >= 4 and key.ends_with(part)))
+}
+
+fn suggests(seen: Str, wanted: Str) -> Bool {
+  // Forms of one word begin alike, and testing that first makes the search far quicker.
+  is_form = seen.get(0) == wanted.get(0)
+    and (words.is_same_word(seen, wanted) or stem(seen) == stem(wanted))
+  is_form or is_compound_of(seen, wanted)
+}
+
+// Returns each position in `seen` at which the words suggest `answer`.
+fn suggestions(seen: [Text], answer: Phrase) -> List<Size> {
+  var starts = List<Size>()
+  for start in 0..=seen.size - answer.keys.size {
+    if every i in 0..answer.keys.size { suggests(seen[start + i], answer.keys[i]) } {
+      starts.push(start)
+    }
+  }
+
+  starts
+}
+
+// The words `start..end` of a paragraph, which suggest a blank's answer.
+pub data Clue { paragraph: Size, start: Size, end: Size }
+
+fn hides_any(blank: Blank, start: Int, end: Int) -> Bool {
+  blank.starts.any(own => own < end and start < own + blank.term().size)
+}
+
+// Headings are always nearby, because they stand out on the page.
+fn nearby_paragraphs(source: Passage, own: Size) -> List<Size> {
+  all = source.paragraphs
+  previous = all[..own].find_last_where(paragraph => not paragraph.is_heading)
+  next = all[own + 1..].find_where(paragraph => not paragraph.is_heading).map(at => own + 1 + at)
+  var nearby: List<Size> = [own]
+  for index, paragraph in all {
+    if paragraph.is_heading or index == previous or index == next { nearby.push(index) }
+  }
+
+  nearby
+}
+
+// Returns the clues that the blank itself doesn't hide, beginning with those in its own paragraph.
+pub fn find(source: Passage, blank: Blank) -> List<Clue> {
+  var found = List<Clue>()
+  for paragraph in nearby_paragraphs(source, blank.paragraph) {
+    seen = source.paragraphs[paragraph].words.map(word => word.key)
+    for answer in blank.choices.accepted() {
+      for start in suggestions(seen, answer) {
+        end = start + answer.keys.size
+        if paragraph != blank.paragraph or not hides_any(blank, start, end) {
+          found.push(Clue { paragraph, start, end })
+        }
+      }
+    }
+  }
+
+  found
+}
+
+fn overlap(a: Blank, b: Blank) -> Bool {
+  a.paragraph == b.paragraph and a.starts.any(start => hides_any(b, start, start + a.term().size))
+}
+
+// Whoever has `answer` could fill in `blank`, or could guess what goes there.
+fn gives_away(answer: Phrase, blank: Blank) -> Bool {
+  not suggestions(answer.keys, blank.choices.answer).is_empty()
+    or blank.choices.others.any(other => not suggestions(answer.keys, other).is_empty())
+}
+
+// Says whether two blanks have to be kept off the same sheet.
+pub fn clash(a: Blank, b: Blank) -> Bool {
+  overlap(a, b)
+    or gives_away(a.choices.answer, b)
+    or gives_away(b.choices.answer, a)
+    or a.choices.others.any(other => b.choices.accepts(other))
+}
