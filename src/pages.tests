@@ -1,0 +1,57 @@
+import ./helpers { phrase }
+
+const text = """
+  # Rain
+
+  [Water vapor | steam] cools into [rain], and then the water-vapor is gone from
+  the air for a while.
+
+  Steam and rainfall.
+  """
+
+test "a sheet has numbered gaps and a word bank" {
+  source = Passage.read(text)
+  bank = ["fog", "rain", "a rather long wrong choice", "water vapor"].map(entry => phrase(entry))
+  expect student_page(source, Sheet(source, [0, 1]), bank, "1") == """
+    Sheet 1
+
+    Name: ____________________________    Date: ______________
+
+    Fill in each blank from the word bank. Blanks with the same number are the
+    same term. You won't need every word.
+
+    Rain
+    ----
+
+    (1)______________ cools into (2)______________, and then the
+    (1)______________ is gone from the air for a while.
+
+    Steam and rainfall.
+
+    Word bank
+    ---------
+    * fog                         * rain
+    * a rather long wrong choice  * water vapor
+
+    """
+}
+
+test "a key has the other answers, and says which are still visible" {
+  source = Passage.read(text)
+  expect key_page(source, Sheet(source, [0, 1]), "1") == """
+    Key to sheet 1
+
+      1. water vapor
+         Also accept: steam
+         Still visible nearby: "Steam" in paragraph 2
+      2. rain
+         Still visible nearby: "Rain" in a heading; "rainfall" in paragraph 2
+
+    """
+}
+
+test "a clue that another blank hides isn't mentioned" {
+  source = Passage.read("[dew point]\n\n[morning dew] point")
+  expect key_page(source, Sheet(source, [0]), "1").contains("Still visible")
+  expect not key_page(source, Sheet(source, [0, 1]), "1").contains("Still visible")
+}
