@@ -81,6 +81,8 @@ pub fn Planner.capacity(self) -> Size { @fullest.count(is_taken => is_taken) }
 
 data Draft { chosen: List<Size> = [], flaws: Int = 0, cost: Int = 0 }
 
+fn Draft.with_blank(self, index: Size) -> List<Size> { (@chosen + [index]).sorted() }
+
 // A blank that a draft could still add, and what adding it would cost.
 data Offer { index: Size, cost: Int, crowding: Int = 0, shares_sentence: Bool = false }
 
@@ -100,7 +102,7 @@ fn Planner.draft(edit self, count: Size, keeps_to_fullest: Bool) -> Draft? {
   while draft.chosen.size < count {
     is_last = draft.chosen.size == count - 1
     best = try offers.find_min_by(offer => {
-      repeats = is_last and @earlier_sheets.has((draft.chosen + [offer.index]).sorted())
+      repeats = is_last and @earlier_sheets.has(draft.with_blank(offer.index))
       (repeats, @flaws(offer), offer.cost + offer.crowding)
     })
 

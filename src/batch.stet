@@ -1,0 +1,51 @@
+// Makes a batch of worksheets from a seed, one at a time.
+import random
+import ./bank
+import ./pages
+import ./passage { Passage }
+import ./plan { Planner }
+import ./sheet { Sheet }
+import ./sheet_code
+
+pub type Count = Int where it >= 1, "must be at least 1"
+
+// Half of what fits leaves the sheets room to differ, and more than this makes a long worksheet.
+const max_default_blanks = 10
+
+pub type Batch {
+  source: read Passage,
+  planner: Planner,
+  bank_rng: random.Rng,
+  blanks_per_sheet: Size,
+  made: Int = 0,
+  first_with_code: Map<Text, Int> = Map(),
+}
+
+pub type Refusal = no_marks | too_many_blanks(capacity: Size)
+
+pub fn Batch.new(source: Passage, seed: Int, blanks: Count?) -> Batch {
+  if source.blanks.is_empty() { fail Refusal.no_marks }
+  planner = Planner(source, random.stream(seed, 0))
+  capacity = planner.capacity()
+  wanted = blanks else min(capacity.ceil_div(2), max_default_blanks)
+  if wanted > capacity { fail Refusal.too_many_blanks(capacity) }
+  Batch { source, planner, bank_rng: random.stream(seed, 1), blanks_per_sheet: wanted }
+}
+
+// `repeats` is the number of an earlier sheet that has the same blanks.
+pub data Worksheet { number: Int, student_page: Text, key_page: Text, repeats: Int? }
+
+pub fn Batch.make_next(edit self) -> Worksheet {
+  chosen = @planner.next_sheet(@blanks_per_sheet)
+  cut = Sheet(@source, chosen)
+  code = sheet_code.write(@source, chosen)
+  @made += 1
+  label = "{@made}    Code: {code}"
+  first = @first_with_code.get_or_insert(code, @made)
+  Worksheet {
+    number: @made,
+    student_page: pages.student_page(@source, cut, bank.for_key(cut.key, edit @bank_rng), label),
+    key_page: pages.key_page(@source, cut, label),
+    repeats: if first == @made { none } else { first },
+  }
+}
