@@ -1,0 +1,62 @@
+// Reads a file of typed answers. Each student's paper is a Name line, a Code line and then numbered
+// answers. The order is strict, so that a code can't be taken for the next student's.
+import printf
+import ./lines { Problem }
+
+pub data Answer { line: Int, number: Int, text: Text }
+pub data Paper { name: Text, code: Text, code_line: Int, answers: List<Answer> }
+
+// A mistake spoils only the paper that it's in.
+pub type Entry = paper(Paper) | unreadable(Problem)
+
+data Line { number: Int, text: Text }
+
+fn Line.field(self, label: Str) -> Text? {
+  (written, value) = @text.cut(':')
+  if written.trim().equals_no_case_ascii(label) { (try value).trim() } else { none }
+}
+
+// Reads "3. fog", "3) fog", "(3) fog", "3: fog" or "3 fog".
+fn Line.answer(self) -> Answer? {
+  text = @text.trim_prefix("(")
+  end = text.skip(0, ascii_set("0123456789"))
+  number = try text[..end].to_int()
+  if end == text.size { return Answer { line: @number, number, text: "" } }
+  if text[end] is not '.' | ')' | ':' | ' ' { return none }
+  Answer { line: @number, number, text: text[end + 1..].trim() }
+}
+
+fn read_paper(written: [Line]) -> Paper {
+  first = written[0]
+  name = first.field("name")
+    else fail Problem { line: first.number, message: "expected a line like \"Name: Ada\"" }
+  if name.is_empty() {
+    fail Problem { line: first.number, message: "the name is missing" }
+  }
+
+  code = written.get(1)?.field("code") else fail Problem {
+    line: first.number,
+    message: "expected \"Code:\" and the sheet's code on the line after the name",
+  }
+
+  answers = written[2..].map(line => {
+    line.answer()
+      else fail Problem { line: line.number, message: "expected an answer like \"3. fog\"" }
+  })
+
+  Paper { name, code, code_line: written[1].number, answers }
+}
+
+pub fn read(text: Str) -> List<Entry> {
+  var groups = List<List<Line>>()
+  for index, typed in lines.split(text) {
+    if typed.is_empty() { continue }
+
+    // What students type is printed in the report, so it mustn't be able to control a terminal.
+    line = Line { number: index + 1, text: printf.replace_control_chars(typed) }
+    if groups.is_empty() or line.field("name") is not none { groups.push([]) }
+    groups[groups.size - 1].push(line)
+  }
+
+  groups.map(group => Entry.paper(read_paper(group)) catch problem { :unreadable(problem) })
+}

@@ -1,0 +1,32 @@
+fn outline(text: Str) -> List<Text> {
+  read(text).map(entry => match entry {
+    :paper(paper) => {
+      answers = paper.answers.map(answer => " {answer.number}={answer.text}")
+      "{paper.name} {paper.code}{answers.join("")}"
+    }
+    :unreadable(problem) => "line {problem.line}"
+  })
+}
+
+test "answers can be numbered in several ways, in any order" {
+  expect outline("name : Ada L\r\n\r\nCODE:x\r\n2. a b\n1) c\n(3) 0.5\n4: d\n5 -4\n6.\n7")
+    == ["Ada L x 2=a b 1=c 3=0.5 4=d 5=-4 6= 7="]
+}
+
+test "a mistake spoils only its own paper" {
+  bad = each("fog", "1st", "Code: y", "99999999999999999999. fog")
+  expect outline("Name: A\nCode: x\n{bad}\nName: B\nCode: z") == ["line 3", "B z"]
+  expect outline("Name:\nCode: x\nName: B\nCode: z") == ["line 1", "B z"]
+}
+
+test "a code that's out of place is never given to another student" {
+  expect outline("Code: x\nName: A\n1. a\nCode: y\nName: B\n1. b") == ["line 1", "line 2", "line 5"]
+  expect outline("Name: A\n1. a\nCode: x\nName: B\n1. b\nCode: y") == ["line 1", "line 4"]
+}
+
+expect outline("Name: A\u{1b}[2J\nCode: x") == ["A\u{fffd}[2J x"]
+expect outline("\n \n").is_empty()
+
+test "any line is read or reported" (line: Text) {
+  expect read("Name: A\nCode: x\n{line}").size >= 1
+}
