@@ -3,11 +3,15 @@ import cli
 import io
 import system
 import ./batch { Batch, Count }
+import ./lines { Problem }
+import ./papers { Entry }
 import ./passage { Passage }
+import ./score
 
 // Makes fill-in-the-blank worksheets from a passage with marks like [term | also right | !wrong].
 type Command =
-  | make(passage: cli.File, MakeOptions)  // print worksheets, and then their keys
+  | make(passage: cli.File, MakeOptions)         // print worksheets, and then their keys
+  | score(passage: cli.File, answers: cli.File)  // score a file of typed answers
 
 data MakeOptions {
   sheets: Count = 3,  // how many worksheets to make
@@ -30,11 +34,13 @@ fn read_text(file: cli.File) -> Text {
   io.read_text(file.path()) catch e { fail Failure.read_failed(e.unquoted()) }
 }
 
+fn describe(problem: Problem, file: cli.File) -> Text {
+  "{file.text()}:{problem.line}: {problem.message}"
+}
+
 fn read_passage(file: cli.File) -> Passage {
   text = read_text(file)
-  Passage.read(text) catch e {
-    fail Failure.bad_input("{file.text()}:{e.line}: {e.message}")
-  }
+  Passage.read(text) catch e { fail Failure.bad_input(describe(e, file)) }
 }
 
 // A form feed starts a new page, so that a key never shares one with a student's sheet.
@@ -75,9 +81,41 @@ fn make(file: cli.File, options: MakeOptions) {
   for key in keys { print_page(key, edit is_first) }
 }
 
+fn report_for(source: Passage, entry: Entry) -> Text {
+  match entry {
+    :paper(paper) => score.report(source, paper)
+    :unreadable(problem) => fail problem
+  }
+}
+
+// One student's mistake doesn't hold up the rest of the class.
+fn score_papers(passage_file: cli.File, answers_file: cli.File) {
+  source = read_passage(passage_file)
+  entries = papers.read(read_text(answers_file))
+  if entries.is_empty() {
+    fail Failure.bad_input("{answers_file.text()} has no answers")
+  }
+
+  var unscored = 0
+  for entry in entries {
+    report = report_for(source, entry) catch problem {
+      warn(describe(problem, answers_file))
+      unscored += 1
+      continue
+    }
+
+    print(report)
+  }
+
+  if unscored > 0 {
+    fail Failure.bad_input("couldn't score {unscored.with_noun("paper", "papers")}")
+  }
+}
+
 fn run(command: Command) {
   match command {
     :make(file, options) => make(file, options)
+    :score(passage_file, answers_file) => score_papers(passage_file, answers_file)
   }
 }
 

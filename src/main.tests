@@ -2,6 +2,7 @@
 import server/scenarios { CommandResult, run_command, start_command, write_file }
 
 const water_cycle: Str = embed "../examples/water-cycle.txt"
+const sample_answers: Str = embed "../examples/answers.txt"
 
 fn with_tool(scene: fn()) {
   files: List<(Str, Str)> = [("water", water_cycle), ("tiny", "Ice is a [solid | !gas].")]
@@ -55,6 +56,38 @@ test "make says why it can't" with scenarios {
       == refusal(1, "found room for only 1 blank on a sheet. Ask for fewer, or mark more terms")
     expect run_command("make missing") == refusal(2, "missing: no such file or folder")
     expect run_command("make tiny --blanks 0").exit_code == 2
+  })
+}
+
+test "the sample answers are scored" with scenarios {
+  with_tool(() => {
+    write_file("answers", sample_answers)
+    expect run_command("score water answers") == CommandResult {
+      stdout: """
+        Ada: 9/9
+        Ben: 6/9
+          2. "oxygen" is a tempting wrong choice (key: water vapor)
+          7. "precipatation" isn't accepted (key: precipitation)
+          9. no answer (key: infiltration)
+
+        """,
+    }
+  })
+}
+
+test "a paper that can't be scored is reported, and the others still are" with scenarios {
+  with_tool(() => {
+    write_file("answers", "Name: Cy\nCode: 5BE3-A1JJ\nName: Di\n{sample_answers}")
+    ran = run_command("score water answers")
+    expect ran.exit_code == 1 and ran.stdout.starts_with("Ada: 9/9\nBen: 6/9\n")
+    expect ran.stderr.lines() == [
+      `worksheets: answers:2: no sheet has the code "5BE3-A1JJ". It's mistyped, or the marks have changed`,
+      `worksheets: answers:3: expected "Code:" and the sheet's code on the line after the name`,
+      "worksheets: couldn't score 2 papers",
+    ]
+
+    write_file("empty", "")
+    expect run_command("score water empty") == refusal(1, "empty has no answers")
   })
 }
 

@@ -23,6 +23,11 @@ expect_exit 0 "$PROGRAM" make passage --sheets 1
 expect_text out 'A (1)______________ joins other (1)______________.'
 expect_text out '1. cloud'
 
+code=$(sed -n 's/^Sheet 1 *Code: //p' out)
+printf 'Name: Ada\nCode: %s\n1. Clouds\n' "$code" > answers
+expect_exit 0 "$PROGRAM" score passage answers
+expect_text out 'Ada: 1/1'
+
 expect_exit 2 "$PROGRAM" make missing
 expect_text err 'no such file or folder'
 

@@ -1,0 +1,29 @@
+import ./papers { Answer }
+
+fn scored(typed: [(Int, Str)], code: Str? = none) -> Text {
+  source = Passage.read("[ice] [fog | mist] [dew | !frost] [hail] [snow] [water vapor]")
+  answers = typed.map(((number, text)) => Answer { line: 10 + number, number, text })
+  own_code = sheet_code.write(source, [1, 2, 3, 4, 5])
+  report(source, Paper { name: "Ada", code: code else own_code, code_line: 2, answers })
+}
+
+test "each miss is explained" {
+  expect scored([(5, "Water-Vapor."), (1, "MIST"), (2, "Frost"), (3, "snow")]) == """
+    Ada: 2/5
+      2. "Frost" is a tempting wrong choice (key: dew)
+      3. "snow" isn't accepted (key: hail)
+      4. no answer (key: snow)
+
+    """
+}
+
+test "an answer with no words is no answer" {
+  expect scored([(1, each("", "?"))]).starts_with("Ada: 0/5\n  1. no answer (key: fog)\n")
+}
+
+test "a paper that doesn't fit its sheet isn't scored" {
+  expect scored([(6, "ice")]) fails Problem { line: 16, message: "this sheet has no blank 6" }
+  expect scored([(0, "ice")]) fails Problem { line: 10, message: "this sheet has no blank 0" }
+  expect scored([(1, ""), (1, "fog")]) fails Problem { message: "blank 1 is answered twice", .. }
+  expect scored([(1, "fog")], "Y1-0000") fails Problem { line: 2, .. }
+}
