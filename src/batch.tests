@@ -1,0 +1,106 @@
+// Checks the rules on printed pages, for generated passages. The checks here read only the pages
+// and this table, and use none of the program's own ways of matching words.
+import ./papers { Answer, Paper }
+import ./score
+
+// The terms overlap, and one's wrong choice is often another's answer. `plain` is how the text
+// reads on a sheet.
+table Token   | markup: Str                         | plain: Str {
+  water       | "[water | !ice]"                    | "water"
+  vapor       | "[water vapor | steam | !rain]"     | "water vapor"
+  trail       | "[vapor trail | !cloud]"            | "vapor trail"
+  cloud       | "[cloud | !steam | !smoke]"         | "cloud"
+  rain        | "[rain | drizzle | !water | !hail]" | "rain"
+  shower      | "[shower | drizzle]"                | "shower"
+  ice         | "[ice | !drizzle]"                  | "ice"
+  bare_water  | "WATER"                             | "WATER"
+  bare_vapor  | "vapor"                             | "vapor"
+  bare_trail  | "trail"                             | "trail"
+  bare_clouds | "Clouds"                            | "Clouds"
+  bare_steam  | "steam"                             | "steam"
+  filler      | "and"                               | "and"
+}
+
+type Tokens = List<Token> where 1 <= it.size <= 12
+type Paragraphs = List<Tokens> where 1 <= it.size <= 4
+
+fn listed_choices(term: Str) -> List<Text> {
+  token = Token.all.first_where(it => it.plain == term and it.markup.starts_with("["))
+    else panic("the key has only marked terms")
+  token.markup.trim_chars(ascii_set("[]")).split_text(" | ").map(part => copy part)
+}
+
+fn base_form(word: Str) -> Text { word.lower_ascii().replace("clouds", "cloud") }
+
+// Returns what a paragraph should look like, given which of the key's numbers it has.
+fn expected_text(tokens: [Token], key: [Text], printed: Str) -> Text {
+  plain = tokens.map(token => token.plain).join(" ")
+  written = plain.words().list()
+  var shown = written.map(word => copy word)
+  for index, term in key {
+    gap = "({index + 1})______________"
+    if not printed.contains(gap) { continue }
+    size = term.words().count()
+    for at in 0..=written.size - size {
+      if base_form(written[at..at + size].join(" ")) != term { continue }
+      for hidden in at..at + size { shown[hidden] = gap }
+    }
+  }
+
+  var merged = List<Text>()
+  for word in shown {
+    if not word.starts_with("(") or merged.last() != word { merged.push(word) }
+  }
+
+  merged.join(" ")
+}
+
+fn check_pages(source: Passage, paragraphs: [Tokens], made: Worksheet, blank_count: Int) {
+  key = made.key_page.lines().filter_map(line => line.cut_text(". ").1).map(term => copy term)
+  expect key.size == blank_count
+
+  sections = made.student_page.split_text("\n\n").list()
+  body = sections[3..sections.size - 1]
+  expect body.size == paragraphs.size
+  for index, printed in body {
+    expect printed.replace("\n", " ") == expected_text(paragraphs[index], key, printed)
+  }
+
+  // Each number is in one paragraph, and the numbers first appear in order.
+  numbers = List.filled_by(key.size, index => "({index + 1})")
+  expect numbers.all(number => body.count(printed => printed.contains(number)) == 1)
+  expect numbers.filter_map(number => made.student_page.find_bytes(number)).is_sorted()
+
+  entries = sections[sections.size - 1].split('*').list()[1..].map(entry => entry.trim())
+  for term in key {
+    expect entries.filter(entry => listed_choices(term).has(entry)) == [term]
+  }
+
+  // Of all the words in the bank, only the key's earns each blank's point.
+  code = made.key_page.lines()[0].cut_text("Code: ").1 else panic("a key has a code")
+  expect sections[0].ends_with("Code: {code}")
+  for index, term in key {
+    for entry in entries {
+      answers: List<Answer> = [Answer { line: 3, number: index + 1, text: entry }]
+      report = score.report(source, Paper { name: "Ada", code, code_line: 2, answers })
+      expect report.lines()[0] == "Ada: {if entry == term { 1 } else { 0 }}/{key.size}"
+    }
+  }
+}
+
+test "sheets of every size keep the rules" (paragraphs: Paragraphs, seed: Int) {
+  set_time_limit(120s)
+  text = paragraphs.map(tokens => tokens.map(token => token.markup).join(" ")).join("\n\n")
+  source = Passage.read(text)
+  for blank_count in 1..=Token.all.size {
+    var sheets = Batch(source, seed, blank_count) catch e {
+      expect e == if text.contains("[") { :too_many_blanks(blank_count - 1) } else { :no_marks }
+      expect blank_count > 1 or not text.contains("[")
+      return
+    }
+
+    for _ in 0..2 {
+      check_pages(source, paragraphs, sheets.make_next(), blank_count)
+    }
+  }
+}

@@ -1,0 +1,23 @@
+#!/bin/sh
+# Runs a whole textbook chapter through both commands: 400 paragraphs, 32,000 words and 2,000 marks.
+set -eu
+
+awk 'BEGIN {
+  for (paragraph = 0; paragraph < 400; paragraph++) {
+    if (paragraph % 10 == 0) print "# Section " paragraph
+    for (mark = 0; mark < 5; mark++) {
+      n = 1000 + paragraph * 5 + mark
+      print "Warm air rises over the sea and cools, and the [term" n " | other" n " | !wrong" n "]"
+      print "follows each earlier term" n " along."
+    }
+    print ""
+  }
+}' > passage
+
+"$PROGRAM" make passage --sheets 30 --blanks 200 > out
+[ "$(grep -c 'Word bank' out)" = 30 ]
+
+# Each key becomes a student's paper, which has to get full marks.
+awk '/Key to sheet/ { print "Name: Student"; print "Code: " $NF } /^ *[0-9]+\. term/' out > answers
+"$PROGRAM" score passage answers > scores
+[ "$(grep -c '^Student: 200/200$' scores)" = 30 ]
