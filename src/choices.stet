@@ -81,6 +81,8 @@ pub fn Choices.new(answer: Phrase, others: [Phrase], wrong: [Phrase]) -> Choices
 }
 
 pub fn Choices.accepts(self, typed: Phrase) -> Bool {
+  claim result == any accepted in [@answer] + @others { accepted.keys == typed.keys }
+
   typed.keys == @answer.keys or typed.is_among(@others)
 }
 

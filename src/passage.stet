@@ -18,6 +18,13 @@ pub fn Blank.term(self) -> [Text] { @choices.answer.keys }
 
 // The blanks are in reading order. Sheet codes depend on that order.
 pub type Passage { pub readonly paragraphs: List<Paragraph>, pub readonly blanks: List<Blank> }
+  // Each blank's term really is in its paragraph.
+  claim every blank in @blanks { is_in_its_paragraph(blank, @paragraphs) }
+
+spec fn is_in_its_paragraph(blank: Blank, paragraphs: [Paragraph]) -> Bool {
+  blank.paragraph < paragraphs.size
+    and words.appears_at(paragraphs[blank.paragraph].words, blank.term(), blank.starts[0])
+}
 
 // A mark, and the word at which its term starts.
 data PlacedMark { mark: Mark, paragraph: Size, start: Size }

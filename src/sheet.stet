@@ -91,6 +91,11 @@ pub fn Sheet.new(source: Passage, chosen: [Size]) -> Sheet {
     matches_key(result.pieces[index], paragraph.words, index, result.key)
   }
 
+  // The key has no answer without a gap.
+  claim every number, blank in result.key {
+    result.pieces[blank.paragraph][blank.starts[0]] is :gap(gap) and gap.blank == number
+  }
+
   // A term is blanked only if its other appearances in that paragraph are hidden too.
   claim every index, paragraph in source.paragraphs {
     every number, blank in result.key {
