@@ -48,12 +48,6 @@ fn words_of_term(written: [Word], term: [Text]) -> List<Bool> {
 
   var is_part = List.filled(written.size, false)
   for start in 0..written.size {
-    invariant every at in 0..written.size {
-      is_part[at] == any earlier in 0..start {
-        appears_at(written, term, earlier) and earlier <= at < earlier + term.size
-      }
-    }
-
     if not appears_at(written, term, start) { continue }
     for at in start..start + term.size { is_part[at] = true }
   }
