@@ -18,3 +18,24 @@
 5. A student gets a point for each accepted answer and for nothing else, and is never scored
    against another sheet's key.
 6. The same passage, seed and options always give the same sheets.
+
+## Other rules that a user would notice
+- Plurals and related words are guessed from English endings. An irregular plural isn't hidden, and
+  a word with a different stem ("erode" for "erosion") isn't noticed.
+- A term inside a longer word ("rain" in "rainfall") isn't hidden, but counts as visible.
+- Whatever a blank hides is accepted for it, so "clouds" can't be a wrong choice for a blank that
+  hides "clouds". A plural that's neither hidden nor listed isn't accepted.
+- A term can be blanked only in a paragraph where it's marked, and only in one paragraph per sheet.
+- A mark has to cover whole words, and can't be in a heading. Paragraphs are rewrapped to 76
+  columns, and pages are separated by form feeds.
+- The bank is alphabetical, with up to one wrong choice for each blank. A wrong choice that another
+  blank on the sheet accepts isn't used.
+- A term that's marked only at the start of sentences loses its capital in the bank and the key,
+  unless it looks like a name or a symbol. `[Newton | Newton]` keeps it.
+- Every sheet has as many blanks as were asked for, or nothing is printed. The search for room is
+  greedy, so where many terms clash it may find fewer than could fit.
+- If no new set of blanks is found, a sheet repeats an earlier one's, with a warning.
+- Asking for more sheets doesn't change the first ones.
+- A paper with a wrong code, an unreadable line or a repeated or unknown number is reported and not
+  scored. The other papers still are. A missing answer just loses its point.
+- A code's checksum has 20 bits, so about one wrong code in a million isn't caught.

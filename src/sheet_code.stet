@@ -6,7 +6,7 @@
 import sha256
 import ./passage { Passage }
 
-// There's no I, L or O, which look like digits.
+// Crockford's base 32, which has no I, L or O, since they look like digits.
 const alphabet = "0123456789ABCDEFGHJKMNPQRSTVWXYZ"
 const bits_per_char = 5
 const checksum_size = 4
