@@ -89,8 +89,24 @@ pub fn begins_sentence(words: [Word], at: Size) -> Bool {
   previous?.ends_sentence() else true
 }
 
+// The regular English plurals, as in clouds, branches and bodies.
+spec fn is_regular_plural(plural: [u8], singular: [u8]) -> Bool {
+  takes_es = singular.ends_with("s")
+    or singular.ends_with("x")
+    or singular.ends_with("z")
+    or singular.ends_with("ch")
+    or singular.ends_with("sh")
+    or singular.ends_with("o")
+  singular.size >= 3
+    and (plural == singular + "s"
+      or (takes_es and plural == singular + "es")
+      or (singular.ends_with("y") and plural == singular[..singular.size - 1] + "ies"))
+}
+
 // Knows only regular English plurals. Short words are left out, so "as" isn't the plural of "a".
 fn is_plural_of(plural: Str, singular: Str) -> Bool {
+  claim result == is_regular_plural(plural, singular)
+
   if singular.size < 3 or plural.size <= singular.size { return false }
   if plural.strip_prefix(singular) is some(ending) {
     takes_es = ["s", "x", "z", "ch", "sh", "o"].any(last => singular.ends_with(last))
@@ -102,7 +118,7 @@ fn is_plural_of(plural: Str, singular: Str) -> Bool {
 
 // Compares two keys, and counts a word's plural as the same word.
 pub fn is_same_word(a: Str, b: Str) -> Bool {
-  claim if a == b { result }
+  claim result == (a == b or is_regular_plural(a, b) or is_regular_plural(b, a))
 
   a == b or is_plural_of(a, b) or is_plural_of(b, a)
 }

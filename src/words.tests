@@ -20,6 +20,30 @@ test "a term appears as its plural or its singular" {
   expect find("bodies of water", "body of water") == [0]
 }
 
+test "each kind of regular plural is found, and finds its singular" {
+  (one, many) = each(
+    ("ion", "ions"),
+    ("lens", "lenses"),
+    ("flux", "fluxes"),
+    ("topaz", "topazes"),
+    ("branch", "branches"),
+    ("marsh", "marshes"),
+    ("volcano", "volcanoes"),
+    ("volcano", "volcanos"),
+    ("stomach", "stomachs"),
+    ("fly", "flies"),
+    ("valley", "valleys"),
+    ("névé", "NÉVÉS"),
+  )
+
+  expect find("{one} or {many}", each(one, many)) == [0, 2]
+}
+
+test "a word that only looks like a plural is another word" {
+  (a, b) = each(("it", "its"), ("plan", "planes"), ("spec", "species"), ("sun", "sung"))
+  expect find(a, b).is_empty() and find(b, a).is_empty()
+}
+
 test "a term doesn't appear inside another word or number" {
   expect find("drain the rainfall", "rain").is_empty()
   expect find("3.5 or 1,500", each("5", "500", "3")).is_empty()
