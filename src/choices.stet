@@ -67,6 +67,14 @@ pub fn Choices.new(answer: Phrase, others: [Phrase], wrong: [Phrase]) -> Choices
     every other in result.others { others.has(other) }
   }
 
+  claim if succeeds {
+    every choice in wrong { choice.is_among(result.wrong) }
+  }
+
+  claim if succeeds {
+    every choice in result.wrong { wrong.has(choice) }
+  }
+
   for choice in wrong {
     if choice.keys == answer.keys or choice.is_among(others) {
       fail WrongButAccepted { choice: choice.text }

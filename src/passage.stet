@@ -2,7 +2,7 @@
 import unicode
 import ./choices { Choices, Phrase }
 import ./lines { Problem }
-import ./markup { Mark }
+import ./markup { Block, Mark }
 import ./words { Word }
 
 pub data Paragraph { is_heading: Bool, words: List<Word> }
@@ -30,6 +30,8 @@ spec fn is_in_its_paragraph(blank: Blank, paragraphs: [Paragraph]) -> Bool {
 data PlacedMark { mark: Mark, paragraph: Size, start: Size }
 
 fn place(mark: Mark, paragraph: Size, written: [Word]) -> PlacedMark {
+  claim if succeeds { result.mark == mark and result.paragraph == paragraph }
+
   start = words.appearances(written, mark.term.keys)
       .first_where(at => mark.start <= written[at].offset < mark.end)
     else fail Problem { line: mark.line, message: "\"{mark.term.text}\" is only part of a word" }
@@ -55,6 +57,8 @@ fn proper_nouns(paragraphs: [Paragraph]) -> Set<Text> {
 // A capital letter in the word bank would show which blank begins a sentence, so it's dropped
 // unless it seems to belong to the term, as in "Earth", "DNA" or "Fe".
 fn bank_spelling(marks: [PlacedMark], paragraphs: [Paragraph], nouns: Set<Text>) -> Phrase {
+  claim any placed in marks { result.keys == placed.mark.term.keys }
+
   term = marks[0].mark.term
   for placed in marks {
     if placed.mark.others.first_where(other => other.keys == term.keys) is some(given) {
@@ -75,13 +79,45 @@ fn bank_spelling(marks: [PlacedMark], paragraphs: [Paragraph], nouns: Set<Text>)
   if keeps_capital { term } else { term.lowercase() }
 }
 
+// An appearance of the term is written as `typed`.
+spec fn is_hidden(typed: Phrase, term: [Text], written: [Word]) -> Bool {
+  any start in 0..written.size {
+    words.appears_at(written, term, start)
+      and Phrase.of_words(written[start..start + term.size]) is some(hidden)
+      and hidden.keys == typed.keys
+  }
+}
+
+// A student can't tell which of a blank's gaps was marked, so what fits any of them is right.
+fn hidden_forms(term: [Text], written: [Word]) -> List<Phrase> {
+  claim every typed: Phrase { typed.is_among(result) == is_hidden(typed, term, written) }
+
+  words.appearances(written, term).filter_map(at => Phrase.of_words(written[at..at + term.size]))
+}
+
+// The same as `follows_marks`, for one term's marks.
+spec fn has_choices_of(blank: Blank, marks: [PlacedMark], written: [Word]) -> Bool {
+  every typed: Phrase {
+    blank.choices.accepts(typed)
+      == (typed.keys == blank.term()
+        or is_hidden(typed, blank.term(), written)
+        or any placed in marks { typed.is_among(placed.mark.others) })
+  }
+    and every typed: Phrase {
+      typed.is_among(blank.choices.wrong)
+        == any placed in marks { typed.is_among(placed.mark.wrong) }
+    }
+}
+
 // `marks` are all of the term's marks in the passage, so its choices need only be listed once.
 fn blank_for(answer: Phrase, marks: [PlacedMark], paragraph: Size, written: [Word]) -> Blank {
-  starts = words.appearances(written, answer.keys)
+  claim if succeeds {
+    result.paragraph == paragraph and result.choices.answer == answer
+  }
 
-  // A student can't tell which of a blank's gaps was marked, so what fits any of them is right.
-  hidden = starts.filter_map(at => Phrase.of_words(written[at..at + answer.keys.size]))
-  others = hidden + marks.flat_map(placed => placed.mark.others)
+  claim if succeeds { has_choices_of(result, marks, written) }
+
+  others = hidden_forms(answer.keys, written) + marks.flat_map(placed => placed.mark.others)
   options = Choices(answer, others, marks.flat_map(placed => placed.mark.wrong)) catch e {
     culprit = marks.first_where(placed => placed.mark.wrong.any(wrong => wrong.text == e.choice))
       else panic("every wrong choice comes from a mark")
@@ -91,29 +127,170 @@ fn blank_for(answer: Phrase, marks: [PlacedMark], paragraph: Size, written: [Wor
     }
   }
 
-  Blank { paragraph, starts, choices: options }
+  Blank { paragraph, starts: words.appearances(written, answer.keys), choices: options }
 }
 
-pub fn Passage.read(text: Str) -> Passage {
-  var paragraphs = List<Paragraph>(), marks_by_term = Map<List<Text>, List<PlacedMark>>()
-  for index, block in markup.read(text) {
-    written = words.split(block.text)
-    for mark in block.marks {
-      marks_by_term.get_or_insert(mark.term.keys, []).push(place(mark, index, written))
+fn place_marks(blocks: [Block], paragraphs: [Paragraph]) -> List<PlacedMark> {
+  claim if succeeds {
+    every placed in result {
+      placed.paragraph < blocks.size and blocks[placed.paragraph].marks.has(placed.mark)
+    }
+  }
+
+  claim if succeeds {
+    every index, block in blocks {
+      every mark in block.marks {
+        any placed in result { placed.mark == mark and placed.paragraph == index }
+      }
+    }
+  }
+
+  var marks = List<PlacedMark>()
+  for index, block in blocks {
+    marks += block.marks.map(mark => place(mark, index, paragraphs[index].words))
+  }
+
+  marks
+}
+
+// Some mark of the term, anywhere in the passage, lists `typed` as another accepted answer.
+spec fn is_listed_right(typed: Phrase, term: [Text], blocks: [Block]) -> Bool {
+  any block in blocks {
+    any mark in block.marks { mark.term.keys == term and typed.is_among(mark.others) }
+  }
+}
+
+spec fn is_listed_wrong(typed: Phrase, term: [Text], blocks: [Block]) -> Bool {
+  any block in blocks {
+    any mark in block.marks { mark.term.keys == term and typed.is_among(mark.wrong) }
+  }
+}
+
+// The blank's term is marked in its paragraph. It accepts that term, what it hides and what the
+// teacher listed, and nothing else. Its wrong choices are just the ones that the teacher listed.
+spec fn follows_marks(blank: Blank, paragraphs: [Paragraph], blocks: [Block]) -> Bool {
+  opaque
+  blank.paragraph < paragraphs.size == blocks.size
+    and any mark in blocks[blank.paragraph].marks { mark.term.keys == blank.term() }
+    and every typed: Phrase {
+      blank.choices.accepts(typed)
+        == (typed.keys == blank.term()
+          or is_hidden(typed, blank.term(), paragraphs[blank.paragraph].words)
+          or is_listed_right(typed, blank.term(), blocks))
+    }
+    and every typed: Phrase {
+      typed.is_among(blank.choices.wrong) == is_listed_wrong(typed, blank.term(), blocks)
+    }
+}
+
+spec fn has_blank(blanks: [Blank], term: [Text], paragraph: Int) -> Bool {
+  any blank in blanks { blank.paragraph == paragraph and blank.term() == term }
+}
+
+// Each of `marks` is one of the term's, and none of the term's is left out.
+spec fn are_marks_of(marks: [PlacedMark], term: [Text], blocks: [Block]) -> Bool {
+  every placed in marks {
+    placed.mark.term.keys == term
+      and placed.paragraph < blocks.size
+      and blocks[placed.paragraph].marks.has(placed.mark)
+  }
+    and every block in blocks {
+      every mark in block.marks {
+        if mark.term.keys == term {
+          any placed in marks { placed.mark == mark }
+        }
+      }
+    }
+}
+
+// Makes one blank in each paragraph where the term is marked.
+fn blanks_for(
+  term: [Text],
+  marks: [PlacedMark],
+  paragraphs: [Paragraph],
+  nouns: Set<Text>,
+  blocks: ProofOnly<List<Block>>,
+) -> List<Blank> {
+  proved require are_marks_of(marks, term, blocks) and paragraphs.size == blocks.size
+  claim if succeeds {
+    every blank in result {
+      follows_marks(blank, paragraphs, blocks) and is_in_its_paragraph(blank, paragraphs)
+    }
+  }
+
+  claim if succeeds {
+    every placed in marks { has_blank(result, term, placed.paragraph) }
+  }
+
+  answer = bank_spelling(marks, paragraphs, nouns)
+  prove answer.keys == term
+  prove every typed: Phrase {
+    is_listed_right(typed, term, blocks)
+      == any placed in marks { typed.is_among(placed.mark.others) }
+  }
+
+  prove every typed: Phrase {
+    is_listed_wrong(typed, term, blocks)
+      == any placed in marks { typed.is_among(placed.mark.wrong) }
+  }
+
+  var blanks = List<Blank>()
+  for at, placed in marks {
+    invariant every blank in blanks {
+      follows_marks(blank, paragraphs, blocks)
+        and is_in_its_paragraph(blank, paragraphs)
+        and blank.term() == term
     }
 
-    paragraphs.push(Paragraph { is_heading: block.is_heading, words: written })
+    invariant every earlier in marks[..at] { has_blank(blanks, term, earlier.paragraph) }
+
+    if blanks.any(blank => blank.paragraph == placed.paragraph) { continue }
+    blank = blank_for(answer, marks, placed.paragraph, paragraphs[placed.paragraph].words)
+    prove follows_marks(blank, paragraphs, blocks)
+    blanks.push(blank)
   }
+
+  blanks
+}
+
+pub fn Passage.read(text: Str) -> Passage { Passage.of_blocks(markup.read(text)) }
+
+fn Passage.of_blocks(blocks: [Block]) -> Passage {
+  claim if succeeds {
+    every blank in result.blanks { follows_marks(blank, result.paragraphs, blocks) }
+  }
+
+  // No mark is ignored.
+  claim if succeeds {
+    every index, block in blocks {
+      every mark in block.marks { has_blank(result.blanks, mark.term.keys, index) }
+    }
+  }
+
+  paragraphs = blocks.map(block => {
+    Paragraph { is_heading: block.is_heading, words: words.split(block.text) }
+  })
 
   nouns = proper_nouns(paragraphs)
+  all_marks = place_marks(blocks, paragraphs)
   var blanks = List<Blank>()
-  for _, marks in marks_by_term {
-    answer = bank_spelling(marks, paragraphs, nouns)
-    for index in Set.of(marks.map(placed => placed.paragraph)) {
-      blanks.push(blank_for(answer, marks, index, paragraphs[index].words))
+  marks_by_term = all_marks.group_by(placed => placed.mark.term.keys)
+  for term, marks in marks_by_term {
+    invariant every blank in blanks { follows_marks(blank, paragraphs, blocks) }
+    invariant every placed in all_marks {
+      _rest.has(placed.mark.term.keys) or has_blank(blanks, placed.mark.term.keys, placed.paragraph)
     }
+
+    prove every placed in marks { all_marks.has(placed) and placed.mark.term.keys == term }
+    prove every placed in all_marks {
+      if placed.mark.term.keys == term { marks.has(placed) }
+    }
+
+    blanks += blanks_for(term, marks, paragraphs, nouns, proof_only(blocks))
   }
 
+  prove every placed in all_marks { has_blank(blanks, placed.mark.term.keys, placed.paragraph) }
   blanks.sort_by(blank => (blank.paragraph, blank.starts[0]))
+  prove every placed in all_marks { has_blank(blanks, placed.mark.term.keys, placed.paragraph) }
   Passage { paragraphs, blanks }
 }

@@ -19,6 +19,15 @@ test "all of a term's marks share their choices" {
   }
 }
 
+test "a choice counts whichever of the term's marks lists it" {
+  var marks: List<Text> = ["[gas]", "[Gas]", "[GAS]"]
+  marks[each(0..3)] = "[gas | vapor | !solid]"
+  text = "A {marks[0]}, a {marks[1]} and [ice | frost | !snow].\n\nA {marks[2]}."
+  expect Passage.read(text).blanks
+      .map(blank => { (texts(blank.choices.others), texts(blank.choices.wrong)) })
+    == [(["vapor"], ["solid"]), (["frost"], ["snow"]), (["vapor"], ["solid"])]
+}
+
 test "a plural that the blank hides is accepted" {
   blank = Passage.read("A [cloud] joins other clouds.").blanks[0]
   expect texts(blank.choices.accepted()) == ["cloud", "clouds"]
