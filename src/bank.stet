@@ -32,6 +32,7 @@ fn pick_decoys(key: [Blank], edit rng: random.Rng) -> List<Phrase> {
 // The bank is in alphabetical order, which says nothing about the order of the blanks.
 pub fn for_key(key: [Blank], edit rng: random.Rng) -> List<Phrase> {
   require has_no_shared_answer(key)
+  proved require has_no_shared_answer(key)
 
   // The bank has exactly one right word for each blank.
   claim every blank in key {

@@ -20,6 +20,8 @@ pub type Batch {
   made: Int = 0,
   first_with_code: Map<Text, Int> = Map(),
 }
+  claim @planner.blanks == @source.blanks
+  claim 1 <= @blanks_per_sheet <= @planner.capacity()
 
 pub type Refusal = no_marks | too_many_blanks(capacity: Size)
 

@@ -33,6 +33,8 @@ fn suggests(seen: Str, wanted: Str) -> Bool {
 
 // Returns each position in `seen` at which the words suggest `answer`.
 fn suggestions(seen: [Text], answer: Phrase) -> List<Size> {
+  claim if seen == answer.keys { not result.is_empty() }
+
   var starts = List<Size>()
   for start in 0..=seen.size - answer.keys.size {
     if every i in 0..answer.keys.size { suggests(seen[start + i], answer.keys[i]) } {
@@ -82,17 +84,23 @@ pub fn find(source: Passage, blank: Blank) -> List<Clue> {
 }
 
 fn overlap(a: Blank, b: Blank) -> Bool {
+  claim result == passage.share_a_word(a, b)
+
   a.paragraph == b.paragraph and a.starts.any(start => hides_any(b, start, start + a.term().size))
 }
 
 // Whoever has `answer` could fill in `blank`, or could guess what goes there.
 fn gives_away(answer: Phrase, blank: Blank) -> Bool {
+  claim if blank.choices.accepts(answer) { result }
+
   not suggestions(answer.keys, blank.choices.answer).is_empty()
     or blank.choices.others.any(other => not suggestions(answer.keys, other).is_empty())
 }
 
 // Says whether two blanks have to be kept off the same sheet.
 pub fn clash(a: Blank, b: Blank) -> Bool {
+  claim result or passage.fit_together(a, b)
+
   overlap(a, b)
     or gives_away(a.choices.answer, b)
     or gives_away(b.choices.answer, a)

@@ -16,14 +16,40 @@ pub data Blank {
 
 pub fn Blank.term(self) -> [Text] { @choices.answer.keys }
 
+pub spec fn share_a_word(a: Blank, b: Blank) -> Bool {
+  a.paragraph == b.paragraph and any own in a.starts {
+    any other in b.starts { own < other + b.term().size and other < own + a.term().size }
+  }
+}
+
+// What a sheet and its word bank need of any two of its blanks.
+pub spec fn fit_together(a: Blank, b: Blank) -> Bool {
+  not share_a_word(a, b)
+    and not a.choices.accepts(b.choices.answer)
+    and not b.choices.accepts(a.choices.answer)
+}
+
+// `chosen` has indexes in `blanks`, in order, and all of those blanks fit together.
+pub spec fn is_sheet(chosen: [Size], blanks: [Blank]) -> Bool {
+  every index in chosen { index < blanks.size } and every i in 0..chosen.size {
+    every j in 0..i {
+      chosen[j] < chosen[i] and fit_together(blanks[chosen[i]], blanks[chosen[j]])
+    }
+  }
+}
+
 // The blanks are in reading order. Sheet codes depend on that order.
 pub type Passage { pub readonly paragraphs: List<Paragraph>, pub readonly blanks: List<Blank> }
-  // Each blank's term really is in its paragraph.
+  // Each blank's term really is in its paragraph, and none of its appearances there is missed.
   claim every blank in @blanks { is_in_its_paragraph(blank, @paragraphs) }
 
-spec fn is_in_its_paragraph(blank: Blank, paragraphs: [Paragraph]) -> Bool {
+pub spec fn is_in_its_paragraph(blank: Blank, paragraphs: [Paragraph]) -> Bool {
   blank.paragraph < paragraphs.size
     and words.appears_at(paragraphs[blank.paragraph].words, blank.term(), blank.starts[0])
+    and every start in 0..paragraphs[blank.paragraph].words.size {
+      words.appears_at(paragraphs[blank.paragraph].words, blank.term(), start)
+        == blank.starts.has(start)
+    }
 }
 
 // A mark, and the word at which its term starts.
@@ -115,6 +141,7 @@ fn blank_for(answer: Phrase, marks: [PlacedMark], paragraph: Size, written: [Wor
     result.paragraph == paragraph and result.choices.answer == answer
   }
 
+  claim if succeeds { result.starts == words.appearances(written, answer.keys) }
   claim if succeeds { has_choices_of(result, marks, written) }
 
   others = hidden_forms(answer.keys, written) + marks.flat_map(placed => placed.mark.others)

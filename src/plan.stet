@@ -1,7 +1,7 @@
 // Chooses the blanks for each sheet.
 import random
 import ./clues
-import ./passage { Passage }
+import ./passage { Blank, Passage, fit_together, is_sheet }
 
 // Flaws decide first. A blank whose answer is visible is worse than one that shares a sentence.
 const shared_sentence_flaw = 1
@@ -30,9 +30,41 @@ fn clue_flaws(source: Passage, index: Size) -> Int {
   if first.paragraph == blank.paragraph { own_paragraph_clue_flaw } else { nearby_clue_flaw }
 }
 
+// Any two blanks that don't fit together are listed as clashing.
+spec fn lists_clashes(candidates: [Candidate], blanks: [Blank]) -> Bool {
+  candidates.size == blanks.size and every i in 0..blanks.size {
+    every j in 0..blanks.size {
+      i == j or candidates[i].clashes.has(j) or fit_together(blanks[i], blanks[j])
+    }
+  }
+}
+
+// A clash is between two different blanks, and both list it.
+spec fn are_mutual(candidates: [Candidate]) -> Bool {
+  every i, candidate in candidates {
+    every other in candidate.clashes {
+      other < candidates.size and other != i and candidates[other].clashes.has(i)
+    }
+  }
+}
+
+// No two of the blanks that are taken clash.
+spec fn has_no_clash(is_taken: [Bool], candidates: [Candidate]) -> Bool {
+  is_taken.size == candidates.size and every i, candidate in candidates {
+    every other in candidate.clashes {
+      other < is_taken.size and not (is_taken[i] and is_taken[other])
+    }
+  }
+}
+
 fn candidates_of(source: Passage) -> List<Candidate> {
+  claim lists_clashes(result, source.blanks) and are_mutual(result)
+
   var candidates = List<Candidate>()
   for index, blank in source.blanks {
+    invariant lists_clashes(candidates, source.blanks[..index])
+    invariant are_mutual(candidates)
+
     earlier_words = source.paragraphs[blank.paragraph].words[..blank.starts[0]]
     candidates.push(Candidate {
       position: source.paragraphs[..blank.paragraph].sum(it => it.words.size) + earlier_words.size,
@@ -41,6 +73,19 @@ fn candidates_of(source: Passage) -> List<Candidate> {
     })
 
     for earlier in 0..index {
+      invariant candidates.size == index + 1
+      invariant are_mutual(candidates)
+      invariant every i in 0..index {
+        every j in 0..index {
+          i == j or candidates[i].clashes.has(j) or fit_together(source.blanks[i], source.blanks[j])
+        }
+      }
+
+      invariant every i in 0..earlier {
+        (candidates[i].clashes.has(index) and candidates[index].clashes.has(i))
+          or fit_together(blank, source.blanks[i])
+      }
+
       if clues.clash(blank, source.blanks[earlier]) {
         candidates[index].clashes.push(earlier)
         candidates[earlier].clashes.push(index)
@@ -54,8 +99,16 @@ fn candidates_of(source: Passage) -> List<Candidate> {
 // Marks a large set of blanks that don't clash, by taking those with the fewest clashes first. A
 // tangled passage might allow a larger one.
 fn fullest_sheet(candidates: [Candidate]) -> List<Bool> {
+  proved require are_mutual(candidates)
+  claim has_no_clash(result, candidates)
+  claim candidates.is_empty() or result.has(true)
+
   var is_taken = List.filled(candidates.size, false)
-  for index in List.filled_by(candidates.size, i => i).sorted_by(i => candidates[i].clashes.size) {
+  order = List.filled_by(candidates.size, i => i).sorted_by(i => candidates[i].clashes.size)
+  for done, index in order {
+    invariant has_no_clash(is_taken, candidates)
+    invariant if done == 0 { not is_taken.has(true) } else { is_taken[order[0]] }
+
     is_taken[index] = not candidates[index].clashes.any(other => is_taken[other])
   }
 
@@ -63,17 +116,29 @@ fn fullest_sheet(candidates: [Candidate]) -> List<Bool> {
 }
 
 pub type Planner {
+  pub readonly blanks: ProofOnly<List<Blank>>,  // The passage's.
   candidates: List<Candidate>,
   fullest: List<Bool>,
   word_count: Int,
   rng: random.Rng,
   earlier_sheets: Set<List<Size>> = Set(),
 }
+  claim lists_clashes(@candidates, @blanks)
+  claim has_no_clash(@fullest, @candidates)
 
 pub fn Planner.new(source: Passage, take rng: random.Rng) -> Planner {
+  claim result.blanks == source.blanks
+  claim source.blanks.is_empty() or result.capacity() >= 1
+
   candidates = candidates_of(source)
   word_count = source.paragraphs.sum(paragraph => paragraph.words.size)
-  Planner { fullest: fullest_sheet(candidates), candidates, word_count, rng }
+  Planner {
+    blanks: proof_only(source.blanks),
+    fullest: fullest_sheet(candidates),
+    candidates,
+    word_count,
+    rng,
+  }
 }
 
 // The most blanks that a sheet can be asked to have. It doesn't depend on the seed.
@@ -93,13 +158,45 @@ fn Planner.flaws(self, offer: Offer) -> Int {
 // Adds the best blank that's left, again and again, and picks the last one so as not to repeat an
 // earlier sheet. Returns none if the blanks run out.
 fn Planner.draft(edit self, count: Size, keeps_to_fullest: Bool) -> Draft? {
+  claim @blanks == old @blanks and @fullest == old @fullest
+  claim if keeps_to_fullest and count <= @capacity() { result is not none }
+  claim if result is some(made) { made.chosen.size == count and is_sheet(made.chosen, @blanks) }
+
   var offers = List<Offer>(), draft = Draft {}
   for index, candidate in @candidates {
+    invariant every offer in offers { offer.index < index }
+    invariant if keeps_to_fullest {
+      offers.size == @fullest[..index].count(is_taken => is_taken)
+        and every offer in offers { @fullest[offer.index] }
+    }
+
+    invariant offers.all_distinct(offer => offer.index)
+
     if keeps_to_fullest and not @fullest[index] { continue }
     offers.push(Offer { index, cost: candidate.uses * reuse_cost + @rng.below(max_random_cost) })
   }
 
   while draft.chosen.size < count {
+    invariant draft.chosen.size <= count
+    invariant every offer in offers { offer.index < @blanks.size }
+    invariant if keeps_to_fullest {
+      offers.size + draft.chosen.size == @capacity()
+        and every offer in offers { @fullest[offer.index] }
+    }
+
+    invariant every index in draft.chosen { index < @blanks.size }
+    invariant offers.all_distinct(offer => offer.index)
+    invariant draft.chosen.all_distinct(index => index)
+    invariant every a in draft.chosen {
+      every b in draft.chosen { a == b or fit_together(@blanks[a], @blanks[b]) }
+    }
+
+    invariant every offer in offers {
+      every index in draft.chosen {
+        offer.index != index and fit_together(@blanks[index], @blanks[offer.index])
+      }
+    }
+
     is_last = draft.chosen.size == count - 1
     best = try offers.find_min_by(offer => {
       repeats = is_last and @earlier_sheets.has(draft.with_blank(offer.index))
@@ -130,12 +227,18 @@ fn Planner.draft(edit self, count: Size, keeps_to_fullest: Bool) -> Draft? {
 // several drafts, and repeats an earlier sheet only if they all do.
 pub fn Planner.next_sheet(edit self, count: Size) -> List<Size> {
   require count <= @capacity()
+  proved require count <= @capacity()
+  claim @blanks == old @blanks and @capacity() == old @capacity()
+  claim result.size == count and is_sheet(result, @blanks)
 
   // An early choice can rule out too many others, so one draft keeps to blanks that are known to
   // fit.
   drafts = List
     .filled_by(drafts_per_sheet, at => @draft(count, keeps_to_fullest: at == 0))
     .filter_map(draft => draft)
+
+  // This is why the panic below can't happen.
+  prove drafts.size > 0
   best = drafts.min_by(draft => (@earlier_sheets.has(draft.chosen), draft.flaws, draft.cost))
     else panic("a draft from the fullest sheet never runs out")
   for index in best.chosen { @candidates[index].uses += 1 }

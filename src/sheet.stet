@@ -55,7 +55,22 @@ fn words_of_term(written: [Word], term: [Text]) -> List<Bool> {
   is_part
 }
 
+// No word of the paragraph is part of two blanks.
+spec fn are_apart(key: [Blank], written: [Word], paragraph: Int) -> Bool {
+  every i in 0..key.size {
+    every j in 0..i {
+      if key[i].paragraph == paragraph and key[j].paragraph == paragraph {
+        every at in 0..written.size {
+          not (is_part_of(written, key[i].term(), at) and is_part_of(written, key[j].term(), at))
+        }
+      }
+    }
+  }
+}
+
 fn cut_out(written: [Word], paragraph: Size, key: [Blank]) -> List<Piece> {
+  proved require are_apart(key, written, paragraph)
+  claim never panics
   claim matches_key(result, written, paragraph, key)
   claim every number, blank in key {
     if blank.paragraph == paragraph { hides_all(result, written, blank.term(), number) }
@@ -63,8 +78,15 @@ fn cut_out(written: [Word], paragraph: Size, key: [Blank]) -> List<Piece> {
 
   var pieces = written.map(word => Piece.word(word))
   for number, blank in key {
+    invariant matches_key(pieces, written, paragraph, key[..number])
+
     if blank.paragraph != paragraph { continue }
     for at, is_part in words_of_term(written, blank.term()) {
+      invariant matches_key(pieces, written, paragraph, key[..number + 1])
+      invariant every later in at..pieces.size {
+        if pieces[later] is :gap(gap) { gap.blank < number }
+      }
+
       if not is_part { continue }
       if pieces[at] is :gap(_) { panic("blanks that overlap are never chosen together") }
       pieces[at] = :gap(Gap { blank: number, before: written[at].before })
@@ -77,6 +99,7 @@ fn cut_out(written: [Word], paragraph: Size, key: [Blank]) -> List<Piece> {
 // `chosen` has indexes in the passage's blanks, in the order that they're to be numbered.
 pub fn Sheet.new(source: Passage, chosen: [Size]) -> Sheet {
   require every index in chosen { index < source.blanks.size }
+  proved require passage.is_sheet(chosen, source.blanks)
   claim result.key == chosen.map(index => source.blanks[index])
   claim result.pieces.size == source.paragraphs.size
 
@@ -100,6 +123,12 @@ pub fn Sheet.new(source: Passage, chosen: [Size]) -> Sheet {
   }
 
   key = chosen.map(index => source.blanks[index])
+  prove every i in 0..key.size {
+    every j in 0..i { not passage.share_a_word(key[i], key[j]) }
+  }
+
+  prove every blank in key { passage.is_in_its_paragraph(blank, source.paragraphs) }
+  prove every index, paragraph in source.paragraphs { are_apart(key, paragraph.words, index) }
   var pieces = List<List<Piece>>()
   for index, paragraph in source.paragraphs { pieces.push(cut_out(paragraph.words, index, key)) }
   Sheet { key, pieces }
