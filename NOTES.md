@@ -9,6 +9,10 @@
   and any heading.
 - **What if the teacher lists an accepted answer as a wrong choice?** The passage is refused, since
   only the teacher knows which was meant.
+- **Does a code have to survive any new wording?** Blanks are numbered by where their terms first
+  appear, marked or not, so wording can reorder them. A code survives that if they were in the order
+  of their marks when it was printed, and otherwise it may be refused. Surviving always would take
+  longer codes, and the ones in print are meant never to change.
 
 ## Rules that must always hold
 1. Every key matches its own sheet, blank for blank.
@@ -38,4 +42,6 @@
 - Asking for more sheets doesn't change the first ones.
 - A paper with a wrong code, an unreadable line or a repeated or unknown number is reported and not
   scored. The other papers still are. A missing answer just loses its point.
-- A code's checksum has 20 bits, so about one wrong code in a million isn't caught.
+- A code's checksum has 20 bits, so about one wrong code in a million isn't caught, or two where the
+  blanks aren't in the order of their marks. Nor is one that names the same terms in other
+  paragraphs. That key differs only in the plurals that its blanks hide, and so accept.

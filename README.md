@@ -39,8 +39,9 @@ Each sheet has a code, so scoring doesn't need the seed. Put all of the students
     2. evaporation
 
 Case, spacing, hyphens between words and final punctuation don't matter, but spelling does. You can
-add an accepted answer to the passage and score again. Adding or removing marks can make old codes
-stop working.
+add an accepted answer to the passage and score again. Adding or removing marks or paragraph breaks
+can make old codes stop working. So can new wording, if any paragraph used a term before marking it
+when the sheets were printed. Keep the passage that you printed from.
 
 The exit code is 1 for a mistake in a file or too many blanks, 2 for a wrong option or a file that
 can't be read, and 3 if output was lost.

@@ -1,5 +1,5 @@
 // These tests run the real main on a simulated machine.
-import server/scenarios { CommandResult, run_command, start_command, write_file }
+import server/scenarios { CommandResult, read_file, run_command, start_command, write_file }
 
 const water_cycle: Str = embed "../examples/water-cycle.txt"
 const sample_answers: Str = embed "../examples/answers.txt"
@@ -75,13 +75,23 @@ test "the sample answers are scored" with scenarios {
   })
 }
 
+test "they get the same scores after a marked term is used earlier in its paragraph"
+    with scenarios {
+  with_tool(() => {
+    write_file("answers", sample_answers)
+    write_file("reworded", water_cycle.replace("The water in", "The ocean water in"))
+    expect read_file("reworded") != water_cycle
+    expect run_command("score reworded answers") == run_command("score water answers")
+  })
+}
+
 test "a paper that can't be scored is reported, and the others still are" with scenarios {
   with_tool(() => {
     write_file("answers", "Name: Cy\nCode: 5BE3-A1JJ\nName: Di\n{sample_answers}")
     ran = run_command("score water answers")
     expect ran.exit_code == 1 and ran.stdout.starts_with("Ada: 9/9\nBen: 6/9\n")
     expect ran.stderr.lines() == [
-      `worksheets: answers:2: no sheet has the code "5BE3-A1JJ". It's mistyped, or the marks have changed`,
+      `worksheets: answers:2: no sheet has the code "5BE3-A1JJ". It's mistyped, or the passage has changed`,
       `worksheets: answers:3: expected "Code:" and the sheet's code on the line after the name`,
       "worksheets: couldn't score 2 papers",
     ]

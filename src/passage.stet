@@ -11,6 +11,7 @@ pub data Paragraph { is_heading: Bool, words: List<Word> }
 pub data Blank {
   paragraph: Size,
   starts: List<Size>,  // The word at which each appearance starts.
+  marked_at: Size,     // The word at which its first mark in the paragraph starts.
   choices: Choices,
 } where starts.size > 0
 
@@ -136,9 +137,10 @@ spec fn has_choices_of(blank: Blank, marks: [PlacedMark], written: [Word]) -> Bo
 }
 
 // `marks` are all of the term's marks in the passage, so its choices need only be listed once.
-fn blank_for(answer: Phrase, marks: [PlacedMark], paragraph: Size, written: [Word]) -> Blank {
+// `first` is the first of them in the blank's paragraph.
+fn blank_for(answer: Phrase, marks: [PlacedMark], first: PlacedMark, written: [Word]) -> Blank {
   claim if succeeds {
-    result.paragraph == paragraph and result.choices.answer == answer
+    result.paragraph == first.paragraph and result.choices.answer == answer
   }
 
   claim if succeeds { result.starts == words.appearances(written, answer.keys) }
@@ -154,7 +156,12 @@ fn blank_for(answer: Phrase, marks: [PlacedMark], paragraph: Size, written: [Wor
     }
   }
 
-  Blank { paragraph, starts: words.appearances(written, answer.keys), choices: options }
+  Blank {
+    paragraph: first.paragraph,
+    starts: words.appearances(written, answer.keys),
+    marked_at: first.start,
+    choices: options,
+  }
 }
 
 fn place_marks(blocks: [Block], paragraphs: [Paragraph]) -> List<PlacedMark> {
@@ -272,7 +279,7 @@ fn blanks_for(
     invariant every earlier in marks[..at] { has_blank(blanks, term, earlier.paragraph) }
 
     if blanks.any(blank => blank.paragraph == placed.paragraph) { continue }
-    blank = blank_for(answer, marks, placed.paragraph, paragraphs[placed.paragraph].words)
+    blank = blank_for(answer, marks, placed, paragraphs[placed.paragraph].words)
     prove follows_marks(blank, paragraphs, blocks)
     blanks.push(blank)
   }

@@ -50,7 +50,7 @@ fn answers_by_blank(paper: Paper, blank_count: Size) -> List<Text?> {
 pub fn report(source: Passage, paper: Paper) -> Text {
   chosen = sheet_code.read(source, paper.code) else fail Problem {
     line: paper.code_line,
-    message: "no sheet has the code \"{paper.code}\". It's mistyped, or the marks have changed",
+    message: "no sheet has the code \"{paper.code}\". It's mistyped, or the passage has changed",
   }
 
   var points = 0, misses = ""

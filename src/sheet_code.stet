@@ -1,8 +1,12 @@
 // The short code on each sheet, such as 5K2-9XQ4, which is all that scoring needs to find its key.
 //
-// The first part has a bit for each of the passage's blanks, set if the sheet has it. The second is
-// a checksum of those blanks' terms. It catches a mistyped code or a changed mark, but lets the
-// teacher fix the wording or accept another answer after the sheets have gone out.
+// The first part has a bit for each of the passage's blanks, in reading order, set if the sheet has
+// it. The second is a checksum of those blanks' terms. It catches a mistyped code or a changed
+// mark, but lets the teacher accept another answer after the sheets have gone out.
+//
+// Reading order goes by a term's first appearance, marked or not, so new wording can change it. A
+// code survives that if the blanks were in the order of their marks when it was printed. Otherwise
+// it may be refused, since the order that it was printed in is lost.
 import sha256
 import ./passage { Passage }
 
@@ -40,8 +44,15 @@ fn digit_of(typed: u8) -> Size? {
   }
 }
 
-// Returns the sheet's blanks, or none if this isn't the code of a sheet of this passage. Case,
-// spaces and hyphens don't matter.
+// Returns the indexes of the passage's blanks, in an order that wording doesn't affect.
+fn in_order_of_marks(source: Passage) -> List<Size> {
+  List
+    .filled_by(source.blanks.size, index => Size(index))
+    .sorted_by(index => (source.blanks[index].paragraph, source.blanks[index].marked_at))
+}
+
+// Returns the sheet's blanks, in the order that it numbers them, or none if this isn't the code of
+// a sheet of this passage. Case, spaces and hyphens don't matter.
 pub fn read(source: Passage, typed: Str) -> List<Size>? {
   var digits = List<Size>()
   for byte in typed.upper_ascii().bytes {
@@ -57,6 +68,10 @@ pub fn read(source: Passage, typed: Str) -> List<Size>? {
     chosen.push(index)
   }
 
-  if chosen.is_empty() or typed_checksum != checksum(source, chosen).bytes { return none }
-  chosen
+  if chosen.is_empty() { return none }
+  if typed_checksum == checksum(source, chosen).bytes { return chosen }
+
+  by_mark = in_order_of_marks(source)
+  before_rewording = chosen.map(index => by_mark[index])
+  if typed_checksum == checksum(source, before_rewording).bytes { before_rewording } else { none }
 }
