@@ -15,33 +15,113 @@ const alphabet = "0123456789ABCDEFGHJKMNPQRSTVWXYZ"
 const bits_per_char = 5
 const checksum_size = 4
 
-fn checksum(source: Passage, chosen: [Size]) -> Text {
+type Digit = Size where it < 32
+
+fn checksum(source: Passage, chosen: [Size]) -> List<Digit> {
+  claim result.size == checksum_size
+
   terms = chosen.map(index => source.blanks[index].term().join(" "))
   digest = sha256.sha256(terms.join("\n"))
+  digest[..checksum_size].map(byte => Digit(byte % 32))
+}
+
+fn has_bit(digits: [Digit], index: Size) -> Bool {
+  digits.get(index / bits_per_char) is some(digit) and ((digit >> (index % bits_per_char)) & 1) == 1
+}
+
+fn pack(chosen: [Size]) -> List<Digit> {
+  claim every index: Size { has_bit(result, index) == chosen.has(index) }
+
+  var digits = List<Digit>()
+  for at, index in chosen {
+    invariant every other: Size { has_bit(digits, other) == chosen[..at].has(other) }
+
+    digits.grow_to(index / bits_per_char + 1, 0)
+    digits[index / bits_per_char] |= 1 << (index % bits_per_char)
+  }
+
+  digits
+}
+
+spec fn is_ascending(indexes: [Size]) -> Bool {
+  every i in 0..indexes.size {
+    every j in 0..i { indexes[j] < indexes[i] }
+  }
+}
+
+fn unpack(digits: [Digit]) -> List<Size> {
+  claim every index: Size { has_bit(digits, index) == result.has(index) }
+  claim is_ascending(result)
+
+  var chosen = List<Size>()
+  for index in 0..digits.size * bits_per_char {
+    if has_bit(digits, index) { chosen.push(index) }
+  }
+
+  chosen
+}
+
+fn spell(digits: [Digit]) -> Text {
+  claim result.bytes == digits.map(digit => alphabet[digit])
+
   var text = ""
-  for byte in digest[..checksum_size] { text.push_char(Char(alphabet[byte % 32])) }
+  for digit in digits { text.push_char(Char(alphabet[digit])) }
   text
 }
 
 // `chosen` has indexes in the passage's blanks, in reading order.
 pub fn write(source: Passage, chosen: [Size]) -> Text {
-  var digits = List<Int>()
-  for index in chosen {
-    digits.grow_to(index / bits_per_char + 1, 0)
-    digits[index / bits_per_char] |= 1 << (index % bits_per_char)
-  }
+  proved require passage.is_sheet(chosen, source.blanks) and not chosen.is_empty()
 
-  var code = ""
-  for digit in digits { code.push_char(Char(alphabet[digit])) }
-  "{code}-{checksum(source, chosen)}"
+  // A code leads back to the blanks that it was written for, in the same order.
+  claim if read(source, result) returns found { found == chosen }
+
+  bits = pack(chosen)
+  check = checksum(source, chosen)
+  code = "{spell(bits)}-{spell(check)}"
+  proof reads_back(code, bits, check)
+  prove digits_of(code) == bits + check
+  proof same_members_sorted(unpack(bits), chosen, (a, b) => a < b)
+  prove (bits + check)[..bits.size] == bits and (bits + check)[bits.size..] == check
+  prove has_bit(bits, chosen[0])
+  prove bits.size > 0
+  prove if blanks_with(source, bits, check) returns found { found == chosen }
+  code
 }
 
-fn digit_of(typed: u8) -> Size? {
-  match typed {
+proof fn reads_back(code: Str, bits: [Digit], check: [Digit]) {
+  require code.bytes
+    == bits.map(digit => alphabet[digit]) + ['-'] + check.map(digit => alphabet[digit])
+  claim digits_of(code) is some(digits) and digits == bits + check
+}
+
+fn digit_of(typed: u8) -> Digit? {
+  claim every digit in 0..32 {
+    if typed == alphabet[digit] { result == digit }
+  }
+
+  match typed.upper_ascii() {
     'O' => 0
     'I' | 'L' => 1
-    else => alphabet.bytes.find(typed)
+    else => Digit(try alphabet.bytes.find(typed.upper_ascii()))
   }
+}
+
+fn is_separator(typed: u8) -> Bool { typed is ' ' | '-' }
+
+fn digits_of(typed: Str) -> List<Digit>? {
+  claim (result is not none) == every byte in typed.bytes.filter(byte => not is_separator(byte)) {
+    digit_of(byte) is not none
+  }
+
+  claim if result is some(digits) {
+    digits.map(digit => some(digit))
+      == typed.bytes.filter(byte => not is_separator(byte)).map(byte => digit_of(byte))
+  }
+
+  var digits = List<Digit>()
+  for byte in typed.bytes.filter(byte => not is_separator(byte)) { digits.push(try digit_of(byte)) }
+  digits
 }
 
 // Returns the indexes of the passage's blanks, in an order that wording doesn't affect.
@@ -51,27 +131,33 @@ fn in_order_of_marks(source: Passage) -> List<Size> {
     .sorted_by(index => (source.blanks[index].paragraph, source.blanks[index].marked_at))
 }
 
-// Returns the sheet's blanks, in the order that it numbers them, or none if this isn't the code of
-// a sheet of this passage. Case, spaces and hyphens don't matter.
-pub fn read(source: Passage, typed: Str) -> List<Size>? {
-  var digits = List<Size>()
-  for byte in typed.upper_ascii().bytes {
-    if byte is not ' ' | '-' { digits.push(try digit_of(byte)) }
+fn blanks_with(source: Passage, bits: [Digit], check: [Digit]) -> List<Size>? {
+  claim if result is some(found) {
+    every index in found { index < source.blanks.size } and checksum(source, found) == check
   }
 
-  if digits.size <= checksum_size { return none }
-  typed_checksum = digits.split_off(digits.size - checksum_size).map(digit => alphabet[digit])
-  var chosen = List<Size>()
-  for index in 0..digits.size * bits_per_char {
-    if ((digits[index / bits_per_char] >> (index % bits_per_char)) & 1) == 0 { continue }
-    if index >= source.blanks.size { return none }
-    chosen.push(index)
-  }
-
-  if chosen.is_empty() { return none }
-  if typed_checksum == checksum(source, chosen).bytes { return chosen }
+  chosen = unpack(bits)
+  if chosen.is_empty() or chosen.any(index => index >= source.blanks.size) { return none }
+  if check == checksum(source, chosen) { return chosen }
 
   by_mark = in_order_of_marks(source)
   before_rewording = chosen.map(index => by_mark[index])
-  if typed_checksum == checksum(source, before_rewording).bytes { before_rewording } else { none }
+  if check == checksum(source, before_rewording) { before_rewording } else { none }
+}
+
+// Returns the sheet's blanks, in the order that it numbers them, or none if this isn't the code of
+// a sheet of this passage. Case, spaces and hyphens don't matter.
+pub fn read(source: Passage, typed: Str) -> List<Size>? {
+  claim if result is some(found) {
+    every index in found { index < source.blanks.size }
+  }
+
+  // A code is never read as blanks whose terms have some other checksum.
+  claim if result is some(found) {
+    digits_of(typed) is some(digits) and digits.last_items(checksum_size) == checksum(source, found)
+  }
+
+  digits = try digits_of(typed)
+  if digits.size <= checksum_size { return none }
+  blanks_with(source, digits[..digits.size - checksum_size], digits[digits.size - checksum_size..])
 }
