@@ -1,7 +1,7 @@
 // Scores one student's paper against the key of the sheet that it names.
 import ./choices { Choices, Phrase }
 import ./lines { Problem }
-import ./papers { Paper }
+import ./papers { Answer, Paper }
 import ./passage { Passage }
 import ./sheet_code
 
@@ -22,15 +22,32 @@ fn verdict(options: Choices, typed: Phrase?) -> Verdict {
   if given.is_among(options.wrong) { :tempting } else { :wrong }
 }
 
+// Each answer is for one of the sheet's blanks, and no blank has two.
+spec fn fits_sheet(answers: [Answer], blank_count: Int) -> Bool {
+  every answer in answers { 1 <= answer.number <= blank_count }
+    and answers.all_distinct(answer => answer.number)
+}
+
 // Returns what was typed for each of the sheet's blanks.
 fn answers_by_blank(paper: Paper, blank_count: Size) -> List<Text?> {
+  claim succeeds == fits_sheet(paper.answers, blank_count)
   claim if succeeds { result.size == blank_count }
   claim if succeeds {
     every answer in paper.answers { result.get(answer.number - 1) == some(some(answer.text)) }
   }
 
+  claim if succeeds {
+    every at, text in result {
+      text is none or any answer in paper.answers { answer.number == at + 1 }
+    }
+  }
+
   var typed = List.filled<Text?>(blank_count, none)
-  for answer in paper.answers {
+  for done, answer in paper.answers {
+    invariant every at, text in typed {
+      (text is not none) == any earlier in paper.answers[..done] { earlier.number == at + 1 }
+    }
+
     line = answer.line
     if not (1 <= answer.number <= blank_count) {
       fail Problem { line, message: "this sheet has no blank {answer.number}" }
@@ -46,8 +63,29 @@ fn answers_by_blank(paper: Paper, blank_count: Size) -> List<Text?> {
   typed
 }
 
+// The paper has an answer with this blank's number, and the blank accepts it.
+spec fn earns_point(paper: Paper, number: Int, options: Choices) -> Bool {
+  any answer in paper.answers {
+    answer.number == number and Phrase.read(answer.text) is some(given) and options.accepts(given)
+  }
+}
+
+spec fn points_for(paper: Paper, chosen: [Size], source: Passage) -> Int {
+  range_list(0, chosen.size).count(at => {
+    source.blanks.get(chosen[at]) is some(blank) and earns_point(paper, at + 1, blank.choices)
+  })
+}
+
 // Returns the student's score, and a line for each blank that they missed.
 pub fn report(source: Passage, paper: Paper) -> Text {
+  claim succeeds
+    == (sheet_code.read(source, paper.code) is some(key) and fits_sheet(paper.answers, key.size))
+
+  // The score is a point for each accepted answer, out of the blanks that the paper's code names.
+  claim if succeeds and sheet_code.read(source, paper.code) is some(key) {
+    result.starts_with("{paper.name}: {points_for(paper, key, source)}/{key.size}\n")
+  }
+
   chosen = sheet_code.read(source, paper.code) else fail Problem {
     line: paper.code_line,
     message: "no sheet has the code \"{paper.code}\". It's mistyped, or the passage has changed",
@@ -55,9 +93,13 @@ pub fn report(source: Passage, paper: Paper) -> Text {
 
   var points = 0, misses = ""
   for at, answer in answers_by_blank(paper, chosen.size) {
+    invariant points == points_for(paper, chosen[..at], source)
+
     options = source.blanks[chosen[at]].choices
     typed = answer else ""
-    miss = match verdict(options, Phrase.read(typed)) {
+    given = if answer is none { none } else { Phrase.read(typed) }
+    prove earns_point(paper, at + 1, options) == (given is some(phrase) and options.accepts(phrase))
+    miss = match verdict(options, given) {
       :right => {
         points += 1
         continue

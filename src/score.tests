@@ -1,3 +1,4 @@
+import random
 import ./papers { Answer }
 
 fn scored(typed: [(Int, Str)], code: Str? = none) -> Text {
@@ -26,4 +27,30 @@ test "a paper that doesn't fit its sheet isn't scored" {
   expect scored([(0, "ice")]) fails Problem { line: 10, message: "this sheet has no blank 0" }
   expect scored([(1, ""), (1, "fog")]) fails Problem { message: "blank 1 is answered twice", .. }
   expect scored([(1, "fog")], "Y1-0000") fails Problem { line: 2, .. }
+}
+
+// What a student might type, and the number of the blank that accepts it, if any.
+table Typed | text: Str     | is_right_for: Int {
+  fog       | "fog"         | 1
+  mist      | "Mist."       | 1
+  dew       | "dew"         | 2
+  frost     | "frost"       | 0
+  ice       | "ice"         | 0
+  snow      | "snow"        | 4
+  vapor     | "water-vapor" | 5
+  nothing   | ""            | 0
+}
+
+test "the score counts the right answers, in any order" (typed: [Typed?; 5], seed: Int) {
+  var answers = List<(Int, Str)>(), points = 0, rng = random.new(seed)
+  for at, one in typed {
+    given = one else continue
+    answers.push((at + 1, given.text))
+    if given.is_right_for == at + 1 { points += 1 }
+  }
+
+  rng.shuffle(edit answers)
+  report = scored(answers).lines().map(line => copy line)
+  expect report[0] == "Ada: {points}/5"
+  expect report.size - 1 == 5 - points
 }
