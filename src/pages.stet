@@ -3,7 +3,7 @@ import unicode
 import unicode/wrapping
 import ./choices { Phrase }
 import ./clues { Clue }
-import ./passage { Passage }
+import ./passage { Blank, Passage }
 import ./sheet { Piece, Sheet }
 import ./words
 
@@ -21,10 +21,26 @@ fn underlined(heading: Str) -> Text {
   (wrap(heading) + ["-".repeat(width)]).join("\n")
 }
 
+// A word is printed as it was written, and a gap as its blank's place in the key, counting from 1.
 // A term of several words gets just one gap.
+spec fn printed(pieces: [Piece]) -> [u8] {
+  last = pieces.last() else return []
+  earlier = pieces[..pieces.size - 1]
+  printed(earlier) + match last {
+    :word(word) => word.before.bytes + word.text.bytes
+    :gap(gap) if earlier.last() is some(:gap(previous)) and previous.blank == gap.blank => []
+    :gap(gap) =>
+      gap.before.bytes + "(".bytes + signed_decimal(gap.blank + 1) + ")".bytes + gap_line.bytes
+  }
+}
+
 fn paragraph_text(pieces: [Piece]) -> Text {
+  claim result.bytes == printed(pieces)
+
   var text = ""
   for at, piece in pieces {
+    invariant text.bytes == printed(pieces[..at])
+
     match piece {
       :word(word) => text.add("{word.before}{word.text}")
       :gap(gap) => {
@@ -45,8 +61,24 @@ fn bank_columns(bank: [Phrase]) -> Text {
   rows.map(row => row.trim_end()).join("\n")
 }
 
-// `label` names the sheet, on both it and its key.
-pub fn student_page(source: Passage, cut: Sheet, bank: [Phrase], label: Str) -> Text {
+fn bank_section(bank: [Phrase]) -> Text { "{underlined("Word bank")}\n{bank_columns(bank)}" }
+
+fn lay_out(text: Str, is_heading: Bool) -> Text {
+  if is_heading { underlined(text) } else { wrap(text).join("\n") }
+}
+
+fn body(source: Passage, cut: Sheet) -> List<Text> {
+  claim result.size == cut.pieces.size
+  claim every index, pieces in cut.pieces {
+    result[index] == lay_out(paragraph_text(pieces), source.paragraphs[index].is_heading)
+  }
+
+  List.filled_by(cut.pieces.size, index => {
+    lay_out(paragraph_text(cut.pieces[index]), source.paragraphs[index].is_heading)
+  })
+}
+
+fn top_of_sheet(cut: Sheet, bank: [Phrase]) -> Text {
   var instructions = "Fill in each blank from the word bank."
   if cut.key.any(blank => blank.starts.size > 1) {
     instructions.add(" Blanks with the same number are the same term.")
@@ -54,20 +86,16 @@ pub fn student_page(source: Passage, cut: Sheet, bank: [Phrase], label: Str) -> 
 
   if bank.size > cut.key.size { instructions.add(" You won't need every word.") }
 
-  var sections: List<Text> = [
-    "Sheet {label}",
-    "Name: {gap_line}{gap_line}    Date: {gap_line}",
-    wrap(instructions).join("\n"),
-  ]
+  "Name: {gap_line}{gap_line}    Date: {gap_line}\n\n{wrap(instructions).join("\n")}"
+}
 
-  for index, pieces in cut.pieces {
-    text = paragraph_text(pieces)
-    is_heading = source.paragraphs[index].is_heading
-    sections.push(if is_heading { underlined(text) } else { wrap(text).join("\n") })
-  }
+// `label` names the sheet, on both it and its key.
+pub fn student_page(source: Passage, cut: Sheet, bank: [Phrase], label: Str) -> Text {
+  claim result.starts_with("Sheet {label}\n")
+  claim result.ends_with("\n\n{body(source, cut).join("\n\n")}\n\n{bank_section(bank)}\n")
 
-  sections.push("{underlined("Word bank")}\n{bank_columns(bank)}")
-  "{sections.join("\n\n")}\n"
+  paragraphs = body(source, cut).join("\n\n")
+  "Sheet {label}\n\n{top_of_sheet(cut, bank)}\n\n{paragraphs}\n\n{bank_section(bank)}\n"
 }
 
 // Returns none if another of the sheet's blanks hides the clue.
@@ -82,17 +110,43 @@ fn describe_clue(source: Passage, cut: Sheet, clue: Clue) -> Text? {
 
 fn key_note(note: Str) -> Text { wrap(note, indent: 5).map(line => "     {line}\n").join("") }
 
+fn key_notes(source: Passage, cut: Sheet, blank: Blank) -> Text {
+  var notes = ""
+  others = blank.choices.others.map(other => other.text)
+  if not others.is_empty() { notes.add(key_note("Also accept: {others.join("; ")}")) }
+
+  visible = Set.of(clues.find(source, blank).filter_map(clue => describe_clue(source, cut, clue)))
+  if visible.size > 0 {
+    notes.add(key_note("Still visible nearby: {visible.keys().join("; ")}"))
+  }
+
+  notes
+}
+
+// Each blank's answer follows its place in the key, counting from 1, and then come its notes.
+spec fn printed_key(key: [Blank], notes: [Text]) -> [u8] {
+  require key.size <= notes.size
+
+  last = key.last() else return []
+  printed_key(key[..key.size - 1], notes)
+    + signed_decimal(key.size).pad_start(3, ' ')
+    + ". ".bytes
+    + last.choices.answer.text.bytes
+    + "\n".bytes
+    + notes[key.size - 1].bytes
+}
+
 pub fn key_page(source: Passage, cut: Sheet, label: Str) -> Text {
+  claim result.bytes
+    == "Key to sheet {label}\n\n".bytes
+      + printed_key(cut.key, cut.key.map(blank => key_notes(source, cut, blank)))
+
+  notes = cut.key.map(blank => key_notes(source, cut, blank))
   var page = "Key to sheet {label}\n\n"
   for index, blank in cut.key {
-    page.add("{"{index + 1}".pad_start(3)}. {blank.choices.answer.text}\n")
-    others = blank.choices.others.map(other => other.text)
-    if not others.is_empty() { page.add(key_note("Also accept: {others.join("; ")}")) }
+    invariant page.bytes == "Key to sheet {label}\n\n".bytes + printed_key(cut.key[..index], notes)
 
-    visible = Set.of(clues.find(source, blank).filter_map(clue => describe_clue(source, cut, clue)))
-    if visible.size > 0 {
-      page.add(key_note("Still visible nearby: {visible.keys().join("; ")}"))
-    }
+    page.add("{"{index + 1}".pad_start(3)}. {blank.choices.answer.text}\n{notes[index]}")
   }
 
   page

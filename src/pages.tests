@@ -50,6 +50,30 @@ test "a key has the other answers, and says which are still visible" {
     """
 }
 
+test "gaps and answers are numbered alike, past one digit and past two" {
+  count = each(9, 13, 101)
+  source = Passage.read(List.filled_by(count, at => "[term{at}]").join(" "))
+  cut = Sheet(source, List.filled_by(count, at => Size(at)))
+  expect student_page(source, cut, [], "1").split_text("\n\n").list()[3].replace("\n", " ")
+    == List.filled_by(count, at => "({at + 1})______________").join(" ")
+  expect key_page(source, cut, "1")
+      .lines()
+      .filter(line => line.contains(". term"))
+      .map(line => copy line.trim())
+    == List.filled_by(count, at => "{at + 1}. term{at}")
+}
+
+test "wrapping changes nothing but spaces" (typed: List<Text>, indent: u8) {
+  line = unicode.words(typed.join(" ")).join(" ")
+  expect wrap(line, indent % 6).join(" ") == line
+}
+
+test "the bank shows each entry once, in order" (sizes: List<u8>) {
+  entries = List.filled_by(sizes.size, at => phrase("{"é".repeat(sizes[at] % 90)} {at}"))
+  shown = bank_columns(entries).split('*').list()[1..].map(cell => copy cell.trim())
+  expect shown == entries.map(entry => entry.text)
+}
+
 test "a clue that another blank hides isn't mentioned" {
   source = Passage.read("[dew point]\n\n[morning dew] point")
   expect key_page(source, Sheet(source, [0]), "1").contains("Still visible")

@@ -35,6 +35,7 @@ spec fn matches_key(pieces: [Piece], written: [Word], paragraph: Int, key: [Blan
     match piece {
       :word(word) => word == written[at]
       :gap(gap) => gap.blank < key.size
+        and gap.before == written[at].before
         and key[gap.blank].paragraph == paragraph
         and is_part_of(written, key[gap.blank].term(), at)
     }
