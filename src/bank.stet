@@ -29,25 +29,21 @@ fn pick_decoys(key: [Blank], edit rng: random.Rng) -> List<Phrase> {
   decoys
 }
 
+// The bank has exactly one right word for each blank.
+pub spec fn has_one_right_word_each(bank: [Phrase], key: [Blank]) -> Bool {
+  bank.all_distinct(entry => entry.keys) and every blank in key {
+    any entry in bank { entry.keys == blank.choices.answer.keys } and every entry in bank {
+      if blank.choices.accepts(entry) { entry.keys == blank.choices.answer.keys }
+    }
+  }
+}
+
 // The bank is in alphabetical order, which says nothing about the order of the blanks.
 pub fn for_key(key: [Blank], edit rng: random.Rng) -> List<Phrase> {
   require has_no_shared_answer(key)
   proved require has_no_shared_answer(key)
 
-  // The bank has exactly one right word for each blank.
-  claim every blank in key {
-    any entry in result { entry.keys == blank.choices.answer.keys }
-  }
-
-  claim every blank in key {
-    every entry in result {
-      if blank.choices.accepts(entry) { entry.keys == blank.choices.answer.keys }
-    }
-  }
-
-  claim every i in 0..result.size {
-    every j in 0..i { result[i].keys != result[j].keys }
-  }
+  claim has_one_right_word_each(result, key)
 
   entries = key.map(blank => blank.choices.answer) + pick_decoys(key, edit rng)
   choices.without_repeats(entries.sorted_by(entry => entry.keys[..]))

@@ -1,6 +1,7 @@
 // Makes a batch of worksheets from a seed, one at a time.
 import random
 import ./bank
+import ./choices { Phrase }
 import ./pages
 import ./passage { Passage }
 import ./plan { Planner }
@@ -25,7 +26,9 @@ pub type Batch {
 
 pub type Refusal = no_marks | too_many_blanks(capacity: Size)
 
-pub fn Batch.new(source: Passage, seed: Int, blanks: Count?) -> Batch {
+pub fn Batch.new(source: Passage, seed: Int, blanks: Count?) -> Batch uses nothing {
+  claim if succeeds and blanks is some(count) { result.blanks_per_sheet == count }
+
   if source.blanks.is_empty() { fail Refusal.no_marks }
   planner = Planner(source, random.stream(seed, 0))
   capacity = planner.capacity()
@@ -35,17 +38,38 @@ pub fn Batch.new(source: Passage, seed: Int, blanks: Count?) -> Batch {
 }
 
 // `repeats` is the number of an earlier sheet that has the same blanks.
-pub data Worksheet { number: Int, student_page: Text, key_page: Text, repeats: Int? }
+pub data Worksheet { number: Int, code: Text, student_page: Text, key_page: Text, repeats: Int? }
 
-pub fn Batch.make_next(edit self) -> Worksheet {
+fn label_for(number: Int, code: Str) -> Text { "{number}    Code: {code}" }
+
+// With no ports, nothing but the passage, the seed and the options can affect a sheet.
+pub fn Batch.make_next(edit self) -> Worksheet uses nothing {
+  // Both pages show the sheet that scoring finds from the code which is printed on them.
+  claim if sheet_code.read(@source, result.code) returns found {
+    found is some(indexes)
+      and indexes.size == @blanks_per_sheet
+      and result.key_page
+        == pages.key_page(@source, Sheet(@source, indexes), label_for(result.number, result.code))
+      and any shown: List<Phrase> {
+        bank.has_one_right_word_each(shown, Sheet(@source, indexes).key)
+          and result.student_page == pages.student_page(
+            @source,
+            Sheet(@source, indexes),
+            shown,
+            label_for(result.number, result.code),
+          )
+      }
+  }
+
   chosen = @planner.next_sheet(@blanks_per_sheet)
   cut = Sheet(@source, chosen)
   code = sheet_code.write(@source, chosen)
   @made += 1
-  label = "{@made}    Code: {code}"
+  label = label_for(@made, code)
   first = @first_with_code.get_or_insert(code, @made)
   Worksheet {
     number: @made,
+    code,
     student_page: pages.student_page(@source, cut, bank.for_key(cut.key, edit @bank_rng), label),
     key_page: pages.key_page(@source, cut, label),
     repeats: if first == @made { none } else { first },
