@@ -13,6 +13,10 @@ table Token   | markup: Str                         | plain: Str {
   rain        | "[rain | drizzle | !water | !hail]" | "rain"
   shower      | "[shower | drizzle]"                | "shower"
   ice         | "[ice | !drizzle]"                  | "ice"
+  branch      | "[branch | twig | !cloud]"          | "branch"
+  later_cloud | "[cloud | haze | !twig]"            | "cloud"
+  later_ice   | "[ice]"                             | "ice"
+  branches    | "branches"                          | "branches"
   bare_water  | "WATER"                             | "WATER"
   bare_vapor  | "vapor"                             | "vapor"
   bare_trail  | "trail"                             | "trail"
@@ -24,13 +28,25 @@ table Token   | markup: Str                         | plain: Str {
 type Tokens = List<Token> where 1 <= it.size <= 12
 type Paragraphs = List<Tokens> where 1 <= it.size <= 4
 
-fn listed_choices(term: Str) -> List<Text> {
-  token = Token.all.first_where(it => it.plain == term and it.markup.starts_with("["))
-    else panic("the key has only marked terms")
-  token.markup.trim_chars(ascii_set("[]")).split_text(" | ").map(part => copy part)
+// Returns the parts of all of the term's marks. A wrong choice still has its "!".
+fn listed_choices(term: Str, tokens: [Token]) -> List<Text> {
+  marks = tokens.filter(it => it.plain == term and it.markup.starts_with("["))
+  expect not marks.is_empty()
+  marks.flat_map(
+    it => it.markup.trim_chars(ascii_set("[]")).split_text(" | ").map(part => copy part)
+  )
 }
 
-fn base_form(word: Str) -> Text { word.lower_ascii().replace("clouds", "cloud") }
+fn base_form(word: Str) -> Text {
+  word.lower_ascii().replace("clouds", "cloud").replace("branches", "branch")
+}
+
+// Every word that the table has, as a student would type it.
+fn vocabulary() -> List<Text> {
+  parts =
+    Token.all.flat_map(it => it.markup.split_in(ascii_set("[|!]")).map(part => copy part.trim()))
+  Set.of(parts.filter(part => not part.is_empty()).map(part => part.lower_ascii())).keys()
+}
 
 // Returns what a paragraph should look like, given which of the key's numbers it has.
 fn expected_text(tokens: [Token], key: [Text], printed: Str) -> Text {
@@ -72,8 +88,13 @@ fn check_pages(source: Passage, paragraphs: [Tokens], made: Worksheet, blank_cou
   expect numbers.filter_map(number => made.student_page.find_bytes(number)).is_sorted()
 
   entries = sections[sections.size - 1].split('*').list()[1..].map(entry => entry.trim())
-  for term in key {
-    expect entries.filter(entry => listed_choices(term).has(entry)) == [term]
+  listed = key.map(term => listed_choices(term, paragraphs.flat_map(tokens => tokens)))
+  for index, term in key {
+    expect entries.filter(entry => listed[index].has(entry)) == [term]
+  }
+
+  for entry in entries {
+    expect key.has(entry) or listed.any(parts => parts.has("!{entry}"))
   }
 
   // Of all the words in the bank, only the key's earns each blank's point.
@@ -84,6 +105,21 @@ fn check_pages(source: Passage, paragraphs: [Tokens], made: Worksheet, blank_cou
       answers: List<Answer> = [Answer { line: 3, number: index + 1, text: entry }]
       report = score.report(source, Paper { name: "Ada", code, code_line: 2, answers })
       expect report.lines()[0] == "Ada: {if entry == term { 1 } else { 0 }}/{key.size}"
+    }
+  }
+
+  // A blank accepts what any of its term's marks lists and what it hides, and nothing else.
+  own_paragraphs =
+    numbers.filter_map(number => body.find_where(printed => printed.contains(number)))
+  for typed in vocabulary() {
+    answers = List.filled_by(key.size, at => Answer { line: 3, number: at + 1, text: typed })
+    report = score.report(source, Paper { name: "Ada", code, code_line: 2, answers })
+    for index, term in key {
+      is_hidden = base_form(typed) == term
+        and paragraphs[own_paragraphs[index]].any(token => token.plain.lower_ascii() == typed)
+      miss = report.lines().first_where(line => line.starts_with("  {index + 1}. "))
+      expect (miss is none) == (is_hidden or listed[index].has(typed))
+      expect (miss?.contains("tempting") else false) == listed[index].has("!{typed}")
     }
   }
 }
@@ -104,3 +140,39 @@ test "sheets of every size keep the rules" (paragraphs: Paragraphs, seed: Int) {
     }
   }
 }
+
+// The key shows a term in a tidied spelling, which has to read back as the same answer.
+table Scrap | text: Str {
+  word      | "Ice"
+  digit     | "3"
+  space     | " "
+  hyphen    | "-"
+  dash      | "–"
+  point     | "."
+  comma     | ","
+  quote     | "’"
+  bracket   | ")"
+  accent    | "\u{301}"
+  dotted    | "İ"
+  sigma     | "Σ"
+  sharp     | "ẞ"
+  ligature  | "ﬁ"
+  subscript | "₂"
+  ellipsis  | "…"
+  celsius   | "℃"
+}
+
+fn check_copying_the_key(text: Str) {
+  source = Passage.read(text) catch _ { return }
+  var sheets = Batch(source, 1, 1) catch _ { return }
+  made = sheets.make_next()
+  typed = "Name: Ada\nCode: {made.code}\n{made.key_page.lines()[2]}"
+  [:paper(paper)] = papers.read(typed) else panic("a key's line is a numbered answer")
+  expect score.report(source, paper) == "Ada: 1/1\n"
+}
+
+test "copying the key earns the point, however the term is spelled" (scraps: List<Scrap>) {
+  check_copying_the_key("{each("", "See ")}[{scraps.map(scrap => scrap.text).join("")}] here.")
+}
+
+test "and whatever characters it has" (term: Text) { check_copying_the_key("[{term}]") }

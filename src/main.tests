@@ -36,6 +36,14 @@ test "the seed decides the sheets" with scenarios {
   })
 }
 
+// A teacher who has lost a key makes it again from the seed, perhaps with a later version.
+test "the sample answers are for the sheets that the default seed gives" with scenarios {
+  with_tool(() => {
+    codes = pages_of("make water --only keys").map(page => copy page.lines()[0].last_bytes(9))
+    expect codes[..2] == ["5BE2-A1JJ", "SJN1-V5YF"]
+  })
+}
+
 test "a repeated sheet is pointed out" with scenarios {
   with_tool(() => {
     ran = run_command("make tiny --sheets 2")
