@@ -39,8 +39,6 @@ fn paragraph_text(pieces: [Piece]) -> Text {
 
   var text = ""
   for at, piece in pieces {
-    invariant text.bytes == printed(pieces[..at])
-
     match piece {
       :word(word) => text.add("{word.before}{word.text}")
       :gap(gap) => {

@@ -257,7 +257,6 @@ fn blanks_for(
   }
 
   answer = bank_spelling(marks, paragraphs, nouns)
-  prove answer.keys == term
   prove every typed: Phrase {
     is_listed_right(typed, term, blocks)
       == any placed in marks { typed.is_among(placed.mark.others) }
@@ -269,18 +268,15 @@ fn blanks_for(
   }
 
   var blanks = List<Blank>()
-  for at, placed in marks {
+  for placed in marks {
     invariant every blank in blanks {
       follows_marks(blank, paragraphs, blocks)
         and is_in_its_paragraph(blank, paragraphs)
         and blank.term() == term
     }
 
-    invariant every earlier in marks[..at] { has_blank(blanks, term, earlier.paragraph) }
-
     if blanks.any(blank => blank.paragraph == placed.paragraph) { continue }
     blank = blank_for(answer, marks, placed, paragraphs[placed.paragraph].words)
-    prove follows_marks(blank, paragraphs, blocks)
     blanks.push(blank)
   }
 

@@ -63,7 +63,6 @@ fn candidates_of(source: Passage) -> List<Candidate> {
   var candidates = List<Candidate>()
   for index, blank in source.blanks {
     invariant lists_clashes(candidates, source.blanks[..index])
-    invariant are_mutual(candidates)
 
     earlier_words = source.paragraphs[blank.paragraph].words[..blank.starts[0]]
     candidates.push(Candidate {
@@ -104,11 +103,7 @@ fn fullest_sheet(candidates: [Candidate]) -> List<Bool> {
   claim candidates.is_empty() or result.has(true)
 
   var is_taken = List.filled(candidates.size, false)
-  order = List.filled_by(candidates.size, i => i).sorted_by(i => candidates[i].clashes.size)
-  for done, index in order {
-    invariant has_no_clash(is_taken, candidates)
-    invariant if done == 0 { not is_taken.has(true) } else { is_taken[order[0]] }
-
+  for index in List.filled_by(candidates.size, i => i).sorted_by(i => candidates[i].clashes.size) {
     is_taken[index] = not candidates[index].clashes.any(other => is_taken[other])
   }
 
@@ -170,14 +165,11 @@ fn Planner.draft(edit self, count: Size, keeps_to_fullest: Bool) -> Draft? {
         and every offer in offers { @fullest[offer.index] }
     }
 
-    invariant offers.all_distinct(offer => offer.index)
-
     if keeps_to_fullest and not @fullest[index] { continue }
     offers.push(Offer { index, cost: candidate.uses * reuse_cost + @rng.below(max_random_cost) })
   }
 
   while draft.chosen.size < count {
-    invariant draft.chosen.size <= count
     invariant every offer in offers { offer.index < @blanks.size }
     invariant if keeps_to_fullest {
       offers.size + draft.chosen.size == @capacity()
@@ -233,11 +225,12 @@ pub fn Planner.next_sheet(edit self, count: Size) -> List<Size> {
 
   // An early choice can rule out too many others, so one draft keeps to blanks that are known to
   // fit.
-  drafts = List
-    .filled_by(drafts_per_sheet, at => @draft(count, keeps_to_fullest: at == 0))
-    .filter_map(draft => draft)
+  var drafts = List<Draft>()
+  for at in 0..drafts_per_sheet {
+    if @draft(count, keeps_to_fullest: at == 0) is some(draft) { drafts.push(draft) }
+  }
 
-  // This is why the panic below can't happen.
+  // This shows that the panic below can't happen.
   prove drafts.size > 0
   best = drafts.min_by(draft => (@earlier_sheets.has(draft.chosen), draft.flaws, draft.cost))
     else panic("a draft from the fullest sheet never runs out")

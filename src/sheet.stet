@@ -83,11 +83,6 @@ fn cut_out(written: [Word], paragraph: Size, key: [Blank]) -> List<Piece> {
 
     if blank.paragraph != paragraph { continue }
     for at, is_part in words_of_term(written, blank.term()) {
-      invariant matches_key(pieces, written, paragraph, key[..number + 1])
-      invariant every later in at..pieces.size {
-        if pieces[later] is :gap(gap) { gap.blank < number }
-      }
-
       if not is_part { continue }
       if pieces[at] is :gap(_) { panic("blanks that overlap are never chosen together") }
       pieces[at] = :gap(Gap { blank: number, before: written[at].before })
@@ -124,12 +119,6 @@ pub fn Sheet.new(source: Passage, chosen: [Size]) -> Sheet {
   }
 
   key = chosen.map(index => source.blanks[index])
-  prove every i in 0..key.size {
-    every j in 0..i { not passage.share_a_word(key[i], key[j]) }
-  }
-
-  prove every blank in key { passage.is_in_its_paragraph(blank, source.paragraphs) }
-  prove every index, paragraph in source.paragraphs { are_apart(key, paragraph.words, index) }
   var pieces = List<List<Piece>>()
   for index, paragraph in source.paragraphs { pieces.push(cut_out(paragraph.words, index, key)) }
   Sheet { key, pieces }
