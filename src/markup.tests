@@ -22,6 +22,27 @@ test "a mark has a term, other answers and wrong choices, and can span lines" {
   expect texts(mark.others) == ["vapor"] and texts(mark.wrong) == ["smoke", "fog"]
 }
 
+// Each mark is a list that says which of its choices are wrong ones.
+test "every choice of every mark is read, in order" (marks: List<List<Bool>>) {
+  var text = "Start"
+  var expected = List<(Text, List<Text>, List<Text>)>()
+  for number, kinds in marks {
+    var others = List<Text>(), wrong = List<Text>()
+    text.add(" [term {number}")
+    for at, is_wrong in kinds {
+      choice = "choice {number} {at}"
+      text.add(if is_wrong { " | !{choice}" } else { "\n|{choice}" })
+      if is_wrong { wrong.push(choice) } else { others.push(choice) }
+    }
+
+    text.add("]")
+    expected.push(("term {number}", others, wrong))
+  }
+
+  found = read(text).flat_map(block => block.marks)
+  expect found.map(mark => (mark.term.text, texts(mark.others), texts(mark.wrong))) == expected
+}
+
 test "a backslash makes the markup's own characters plain" {
   block = read(`\# \[1\] a|b! c\d \\[x\|y | \!z]`)[0]
   expect block.text == `# [1] a|b! c\d \x|y `

@@ -63,6 +63,13 @@ test "gaps and answers are numbered alike, past one digit and past two" {
     == List.filled_by(count, at => "{at + 1}. term{at}")
 }
 
+test "a key lists every other answer, however many lines that takes" {
+  others = List.filled_by(each(1..30), at => "other answer {at}")
+  source = Passage.read("[ice | {others.join(" | ")} | !fog]")
+  expect key_page(source, Sheet(source, [0]), "1").words().list().join(" ")
+    == "Key to sheet 1 1. ice Also accept: {others.join("; ")}"
+}
+
 test "wrapping changes nothing but spaces" (typed: List<Text>, indent: u8) {
   line = unicode.words(typed.join(" ")).join(" ")
   expect wrap(line, indent % 6).join(" ") == line

@@ -13,6 +13,19 @@ test "answers can be numbered in several ways, in any order" {
     == ["Ada L x 2=a b 1=c 3=0.5 4=d 5=-4 6= 7="]
 }
 
+test "each student gets all of their own answers, and nobody else's" (sizes: List<u16>) {
+  var text = "", expected = List<Text>()
+  for student, size in sizes.first_items(5) {
+    numbers = List.filled_by(size % 300, at => at + 1)
+    text.add("Name: S{student}\nCode: C{student}\n")
+    for number in numbers { text.add("{number}. A{student}x{number}\n") }
+    answers = numbers.map(number => " {number}=A{student}x{number}")
+    expected.push("S{student} C{student}{answers.join("")}")
+  }
+
+  expect outline(text) == expected
+}
+
 test "a mistake spoils only its own paper" {
   bad = each("fog", "1st", "Code: y", "99999999999999999999. fog")
   expect outline("Name: A\nCode: x\n{bad}\nName: B\nCode: z") == ["line 3", "B z"]

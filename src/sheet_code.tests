@@ -38,7 +38,9 @@ type Mentions = List<Term> where it.size <= 3
 
 // The mentions aren't marked, and they decide the order in which the blanks are numbered.
 fn worded(mentions: Mentions) -> Passage {
-  Passage.read("{mentions.map(term => copy term.name).join(" ")} [ice] [fog] [dew]\n\n[fog] [rain]")
+  Passage.read(
+    "{mentions.map(term => copy term.name).join(" ")} [ice] [fog] [dew] [ice]\n\n[fog] [rain]"
+  )
 }
 
 fn key_of(source: Passage, chosen: [Size]) -> List<(Size, Text)> {
