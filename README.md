@@ -47,17 +47,34 @@ The exit code is 1 for a mistake in a file or too many blanks, 2 for a wrong opt
 can't be read, and 3 if output was lost.
 
 ## What's proved, and what isn't
-Proved, for every passage:
-- Each gap's number leads to the term that was there, each answer in the key has a gap, and every
-  other word of the passage is unchanged.
-- Every appearance of a blank's term in its paragraph is hidden.
-- No wrong choice is an accepted answer for the same blank.
-- The word bank has exactly one right word for each blank.
-- An answer is judged right exactly when it's one that the blank accepts.
+Proved, for every passage that's accepted, starting from its words and marks:
+- **Choices.** Each mark makes a blank, and each blank has a mark. A blank accepts its term, the
+  forms that it hides and what any of the term's marks lists, and nothing else. Its wrong choices
+  are just the listed ones, and none of them is also accepted.
+- **Gaps.** Each gap's number leads to the term that was there, each answer in the key has a gap,
+  and every other word of the passage is unchanged.
+- **Hiding.** Every appearance of a blank's term in its paragraph is hidden, and so are its plurals
+  in -s, -es and -ies, or its singular. Plurals of very short words, like "pH", are left out.
+- **Planning.** A sheet has as many blanks as were asked for, and no two of them overlap or accept
+  each other's term. The program still checks those two things as it runs, but they can't fail.
+- **The bank** has exactly one right word for each blank.
+- **The pages.** A gap is printed with the number that its answer has on the key. The sheet and the
+  key carry the same code, and it leads back to their blanks, in order, while the passage is
+  unchanged.
+- **Scores.** A paper is scored exactly when its code is recognized and its numbers fit that sheet,
+  with none repeated. The score is one point for each answer that its blank accepts.
 
-The first and fourth rely on checks that run for every sheet, that its blanks don't overlap and that
-none accepts another's answer.
+The proofs are about runs that finish, and don't rule out every crash. These are only tested:
+- **Reading:** both files, splitting text into words, and ignoring case, hyphens and punctuation.
+  So is refusing a passage only when it has a mistake.
+- **Printing:** wrapping lines, the bank's columns, the spelling of a term in the bank and the key,
+  the notes under a key's answers and under a score, and the command line, with which pages it
+  prints.
+- **Choosing:** how many blanks fit, spreading them out, numbering them in reading order, noticing
+  giveaways, and which wrong choices go in the bank.
+- **Codes that are mistyped, or read after the passage has changed.** It's proved that the blanks
+  which are found have the code's checksum, but other blanks can have it too (see NOTES.md).
+- **That a seed repeats its sheets.** The compiler does check that the code which makes a batch
+  can't read the clock, a file or fresh random numbers.
 
-Only tested: reading the two files, which spellings count as the same word or its plural, choosing
-and spreading the blanks, noticing giveaways, laying out the pages, finding a key from its code, and
-adding up scores. Tests also check the rules above on the printed pages of generated passages.
+Tests also check the printed pages and scores of generated passages against a separate model.
