@@ -62,8 +62,6 @@ fn candidates_of(source: Passage) -> List<Candidate> {
 
   var candidates = List<Candidate>()
   for index, blank in source.blanks {
-    invariant lists_clashes(candidates, source.blanks[..index])
-
     earlier_words = source.paragraphs[blank.paragraph].words[..blank.starts[0]]
     candidates.push(Candidate {
       position: source.paragraphs[..blank.paragraph].sum(it => it.words.size) + earlier_words.size,

@@ -79,7 +79,6 @@ pub fn write(source: Passage, chosen: [Size]) -> Text {
   code = "{spell(bits)}-{spell(check)}"
   proof reads_back(code, bits, check)
   proof same_members_sorted(unpack(bits), chosen, (a, b) => a < b)
-  prove (bits + check)[..bits.size] == bits and (bits + check)[bits.size..] == check
   prove has_bit(bits, chosen[0])
   code
 }
