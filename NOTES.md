@@ -13,6 +13,9 @@
   appear, marked or not, so wording can reorder them. A code survives that if they were in the order
   of their marks when it was printed, and otherwise it may be refused. Surviving always would take
   longer codes, and the ones in print are meant never to change.
+- **May a mistyped code lead to a key with the same terms in other paragraphs?** It can today, as an
+  exception to rule 5, because the checksum has only the terms. The two keys differ only in the
+  plurals that their blanks hide, and so accept. Catching it would change codes that are in print.
 
 ## Rules that must always hold
 1. Every key matches its own sheet, blank for blank.
@@ -43,5 +46,4 @@
 - A paper with a wrong code, an unreadable line or a repeated or unknown number is reported and not
   scored. The other papers still are. A missing answer just loses its point.
 - A code's checksum has 20 bits, so about one wrong code in a million isn't caught, or two where the
-  blanks aren't in the order of their marks. Nor is one that names the same terms in other
-  paragraphs. That key differs only in the plurals that its blanks hide, and so accept.
+  blanks aren't in the order of their marks.
