@@ -40,10 +40,16 @@ pub fn Batch.new(source: Passage, seed: Int, blanks: Count?) -> Batch uses nothi
 // `repeats` is the number of an earlier sheet that has the same blanks.
 pub data Worksheet { number: Int, code: Text, student_page: Text, key_page: Text, repeats: Int? }
 
-fn label_for(number: Int, code: Str) -> Text { "{number}    Code: {code}" }
+fn label_for(number: Int, code: Str) -> Text {
+  claim result.ends_with("Code: {code}")
+
+  "{number}    Code: {code}"
+}
 
 // With no ports, nothing but the passage, the seed and the options can affect a sheet.
 pub fn Batch.make_next(edit self) -> Worksheet uses nothing {
+  claim @blanks_per_sheet == old @blanks_per_sheet and identical(@source, old @source)
+
   // Both pages show the sheet that scoring finds from the code which is printed on them.
   claim if sheet_code.read(@source, result.code) returns found {
     found is some(indexes)
