@@ -86,3 +86,9 @@ test "a clue that another blank hides isn't mentioned" {
   expect key_page(source, Sheet(source, [0]), "1").contains("Still visible")
   expect not key_page(source, Sheet(source, [0, 1]), "1").contains("Still visible")
 }
+
+test "a term that's written twice in a row gets two gaps" {
+  source = Passage.read("Each [carbon]-carbon bond is strong.")
+  expect body(source, Sheet(source, [0]))
+    == ["Each (1)______________-(1)______________ bond is strong."]
+}
