@@ -59,16 +59,12 @@ fn expected_text(tokens: [Token], key: [Text], printed: Str) -> Text {
     size = term.words().count()
     for at in 0..=written.size - size {
       if base_form(written[at..at + size].join(" ")) != term { continue }
-      for hidden in at..at + size { shown[hidden] = gap }
+      shown[at] = gap
+      for later in at + 1..at + size { shown[later] = "" }
     }
   }
 
-  var merged = List<Text>()
-  for word in shown {
-    if not word.starts_with("(") or merged.last() != word { merged.push(word) }
-  }
-
-  merged.join(" ")
+  shown.filter(word => not word.is_empty()).join(" ")
 }
 
 fn check_pages(source: Passage, paragraphs: [Tokens], made: Worksheet, blank_count: Int) {

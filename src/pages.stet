@@ -22,13 +22,12 @@ fn underlined(heading: Str) -> Text {
 }
 
 // A word is printed as it was written, and a gap as its blank's place in the key, counting from 1.
-// A term of several words gets just one gap.
+// Each appearance of a term gets one gap, however many words it has.
 spec fn printed(pieces: [Piece]) -> [u8] {
   last = pieces.last() else return []
-  earlier = pieces[..pieces.size - 1]
-  printed(earlier) + match last {
+  printed(pieces[..pieces.size - 1]) + match last {
     :word(word) => word.before.bytes + word.text.bytes
-    :gap(gap) if earlier.last() is some(:gap(previous)) and previous.blank == gap.blank => []
+    :gap(gap) if not gap.begins_term => []
     :gap(gap) =>
       gap.before.bytes + "(".bytes + signed_decimal(gap.blank + 1) + ")".bytes + gap_line.bytes
   }

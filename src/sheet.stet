@@ -6,8 +6,11 @@ import ./words { Word, appears_at }
 // hides, so nothing that prints a sheet can leak it.
 pub type Piece = word(Word) | gap(Gap)
 
-// `blank` is an index in the key, and `before` is the space or hyphen before the hidden word.
-pub data Gap { blank: Size, before: Text }
+pub data Gap {
+  blank: Size,        // An index in the key.
+  before: Text,       // The space or hyphen before the hidden word.
+  begins_term: Bool,  // An appearance of the term starts at this word.
+}
 
 pub type Sheet {
   pub readonly key: List<Blank>,
@@ -36,6 +39,7 @@ spec fn matches_key(pieces: [Piece], written: [Word], paragraph: Int, key: [Blan
       :word(word) => word == written[at]
       :gap(gap) => gap.blank < key.size
         and gap.before == written[at].before
+        and gap.begins_term == appears_at(written, key[gap.blank].term(), at)
         and key[gap.blank].paragraph == paragraph
         and is_part_of(written, key[gap.blank].term(), at)
     }
@@ -85,7 +89,8 @@ fn cut_out(written: [Word], paragraph: Size, key: [Blank]) -> List<Piece> {
     for at, is_part in words_of_term(written, blank.term()) {
       if not is_part { continue }
       if pieces[at] is :gap(_) { panic("blanks that overlap are never chosen together") }
-      pieces[at] = :gap(Gap { blank: number, before: written[at].before })
+      begins_term = appears_at(written, blank.term(), at)
+      pieces[at] = :gap(Gap { blank: number, before: written[at].before, begins_term })
     }
   }
 
