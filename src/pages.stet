@@ -37,13 +37,10 @@ fn paragraph_text(pieces: [Piece]) -> Text {
   claim result.bytes == printed(pieces)
 
   var text = ""
-  for at, piece in pieces {
+  for piece in pieces {
     match piece {
       :word(word) => text.add("{word.before}{word.text}")
-      :gap(gap) => {
-        continues = pieces.get(at - 1) is some(:gap(previous)) and previous.blank == gap.blank
-        if not continues { text.add("{gap.before}({gap.blank + 1}){gap_line}") }
-      }
+      :gap(gap) => if gap.begins_term { text.add("{gap.before}({gap.blank + 1}){gap_line}") }
     }
   }
 
