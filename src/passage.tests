@@ -76,3 +76,8 @@ test "any markup is either read or refused with one of its lines" (tokens: List<
   text = tokens.map(token => token.text).join("")
   _ = Passage.read(text) catch e { expect 1 <= e.line <= text.count("\n") + 1 }
 }
+
+test "an answer isn't respelled in a way that makes it wrong" {
+  expect answers("[Na+] and\n\n[Cl₂] and\n\n[S waves]") == ["Na+", "Cl₂", "S waves"]
+  expect answers("It has [DNA | dna] and [H₂O | H2O].") == ["DNA", "H₂O"]
+}
