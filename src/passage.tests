@@ -81,3 +81,10 @@ test "an answer isn't respelled in a way that makes it wrong" {
   expect answers("[Na+] and\n\n[Cl₂] and\n\n[S waves]") == ["Na+", "Cl₂", "S waves"]
   expect answers("It has [DNA | dna] and [H₂O | H2O].") == ["DNA", "H₂O"]
 }
+
+test "a term that begins with a symbol is printed as the teacher wrote it" {
+  symbol = each("H", "S", "X", "Na", "Cl", "NaCl", "pH", "DNA")
+  term = "{symbol}{each("", "+", "⁻", "₂", "2+", "₂O", "-14")}{each("", " ion", "-rays")}"
+  listed = each("", " | {unicode.lower(term)}", " | {unicode.nfkc(term)}", " | other")
+  expect answers("{each("", "See ", "It ends. ")}[{term}{listed}] here.") == [term]
+}
