@@ -38,7 +38,8 @@
 - The bank is alphabetical, with up to one wrong choice for each blank. A wrong choice that another
   blank on the sheet accepts isn't used.
 - A term that's marked only at the start of sentences loses its capital in the bank and the key,
-  unless it looks like a name or a symbol. `[Newton | Newton]` keeps it.
+  unless it looks like a name or begins with a symbol of one or two letters. Any period counts as
+  ending a sentence, even in "Dr." `[Newton | Newton]` keeps the capital.
 - Every sheet has as many blanks as were asked for, or nothing is printed. The search for room is
   greedy, so where many terms clash it may find fewer than could fit.
 - If no new set of blanks is found, a sheet repeats an earlier one's, with a warning.

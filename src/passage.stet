@@ -82,15 +82,14 @@ fn proper_nouns(paragraphs: [Paragraph]) -> Set<Text> {
 }
 
 // A capital letter in the word bank would show which blank begins a sentence, so it's dropped
-// unless it seems to belong to the term, as in "Earth", "DNA" or "Fe".
+// unless it seems to belong to the term, as in "Earth", "DNA" or "Na+".
 fn bank_spelling(marks: [PlacedMark], paragraphs: [Paragraph], nouns: Set<Text>) -> Phrase {
   claim any placed in marks { result.keys == placed.mark.term.keys }
 
   term = marks[0].mark.term
   for placed in marks {
-    if placed.mark.others.first_where(other => other.keys == term.keys) is some(given) {
-      return given
-    }
+    // The teacher insists on a spelling by giving it twice.
+    if placed.mark.others.has(placed.mark.term) { return placed.mark.term }
   }
 
   for placed in marks {
@@ -100,7 +99,10 @@ fn bank_spelling(marks: [PlacedMark], paragraphs: [Paragraph], nouns: Set<Text>)
   }
 
   first_word = paragraphs[marks[0].paragraph].words[marks[0].start].text
+  is_symbol =
+    first_word.char_list().count(c => unicode.is_letter(c)) <= 2 and first_word is not "A" | "An"
   keeps_capital = nouns.has(first_word)
+    or is_symbol
     or term.text.char_count() <= 2
     or term.text.char_list()[1..].any(c => unicode.is_upper(c))
   if keeps_capital { term } else { term.lowercase() }

@@ -50,6 +50,7 @@ test "a mark covers whole words" {
 
 test "an answer loses a capital that only begins a sentence" {
   expect answers("# Rain\n[Rain] falls. “[Water vapor]” rises.") == ["rain", "water vapor"]
+  expect answers("[A liquid] flows. [An ion] moves.") == ["a liquid", "an ion"]
   expect answers("[Earth] spins. We live on Earth.") == ["Earth"]
   expect answers("[DNA] twists. [Fe] rusts. [Newton | Newton] sat.") == ["DNA", "Fe", "Newton"]
 }
