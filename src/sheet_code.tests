@@ -7,6 +7,22 @@ test "a code is read in any case, and with letters for look-alike digits" {
   expect read(source, each("12-MFD9", "l2 mfd9", "I2mfd9")) == [0, 6]
 }
 
+test "nor may the code of a term with dashes, quotes or subscripts change" {
+  (term, code) = each(
+    ("Water-Vapor", "1-K1HB"),
+    ("acid–base", "1-P99S"),
+    ("x−y", "1-YYV3"),
+    ("10–20", "1-43N8"),
+    ("Cl⁻", "1-8N8W"),
+    ("m s⁻¹", "1-TZES"),
+    ("10⁻³", "1-PKG7"),
+    ("H₂O", "1-Q08K"),
+    ("Newton’s law", "1-BFBW"),
+  )
+
+  expect write(Passage.read("See [{term}] here."), [0]) == code
+}
+
 test "a code leads back to its own blanks" (is_chosen: List<Bool>) {
   source = Passage.read(List.filled_by(is_chosen.size, n => "[term{n}]").join(" "))
   chosen = List.filled_by(is_chosen.size, n => Size(n)).filter(n => is_chosen[n])
