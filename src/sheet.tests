@@ -24,3 +24,7 @@ test "a term is hidden inside a longer one, and where it overlaps itself" {
   expect outline("[water] and [water vapor]", [0]) == ["0 and 0 vapor"]
   expect outline("[very very] very cold", [0]) == ["0 0 0 cold"]
 }
+
+test "the end of a possessive isn't an appearance of a term" {
+  expect outline("[S] waves miss Earth's core", [0]) == ["0 waves miss Earth ' s core"]
+}
