@@ -51,6 +51,25 @@ test "a term doesn't appear inside another word or number" {
   expect find("water", "water vapor").is_empty()
 }
 
+test "the end of a contraction matches only the end of another" {
+  (stem, ending) = each(
+    ("Earth", "s"),
+    ("DON", "T"),
+    ("I", "m"),
+    ("it", "d"),
+    ("they", "re"),
+    ("we", "ve"),
+    ("you", "ll"),
+    ("H₂O", "s"),
+  )
+
+  quote = each("'", "’", "‘")
+  noun = each("", " waves")
+  text = "{stem}{quote}{ending}{noun} or {quote}{ending}{noun}{quote}"
+  expect find(text, "{ending}{noun}") == [if noun.is_empty() { 5 } else { 6 }]
+  expect find(text, "{stem}'{ending}{noun}") == [0]
+}
+
 test "splitting loses nothing but extra spaces" (text: Text) {
   words = split(text)
   expect join(words) == unicode.words(text).join(" ")
