@@ -8,7 +8,9 @@
 // code survives that if the blanks were in the order of their marks when it was printed. Otherwise
 // it may be refused, since the order that it was printed in is lost.
 import sha256
+import ./choices { Phrase }
 import ./passage { Passage }
+import ./words
 
 // Crockford's base 32, which has no I, L or O, since they look like digits.
 const alphabet = "0123456789ABCDEFGHJKMNPQRSTVWXYZ"
@@ -17,10 +19,21 @@ const checksum_size = 4
 
 type Digit = Size where it < 32
 
+// Spells a term for the checksum. Printed codes depend on this, so unlike the term's keys, it can't
+// change. An apostrophe always stands apart from the words around it.
+fn fixed_spelling(term: Phrase) -> Text {
+  var spaced = ""
+  for c in term.text.chars {
+    spaced.add(if c is '\'' | '‘' | '’' { " {c} " } else { "{c}" })
+  }
+
+  words.split(spaced).map(word => word.key).join(" ")
+}
+
 fn checksum(source: Passage, chosen: [Size]) -> List<Digit> {
   claim result.size == checksum_size
 
-  terms = chosen.map(index => source.blanks[index].term().join(" "))
+  terms = chosen.map(index => fixed_spelling(source.blanks[index].choices.answer))
   digest = sha256.sha256(terms.join("\n"))
   digest[..checksum_size].map(byte => Digit(byte % 32))
 }

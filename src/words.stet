@@ -41,6 +41,15 @@ fn key_of(text: Str) -> Text {
   }
 }
 
+// Says whether `key` would finish a word like "Earth's" or "don't", right after `earlier`.
+fn ends_contraction(earlier: [Word], key: Str) -> Bool {
+  key is "s" | "t" | "d" | "m" | "re" | "ve" | "ll"
+    and earlier.last_items(2) is [stem, quote]
+    and quote.key == "'"
+    and quote.before.is_empty()
+    and not stem.is_symbol()
+}
+
 pub fn split(text: Str) -> List<Word> {
   chars = text.char_list()
   var words = List<Word>(), before = "", offset = 0, at = 0
@@ -63,7 +72,11 @@ pub fn split(text: Str) -> List<Word> {
     }
 
     written = text[start..offset]
-    words.push(Word { before, text: written, key: key_of(written), offset: start })
+    var key = key_of(written)
+
+    // The "s" in "Earth's" isn't the one in "S waves".
+    if before.is_empty() and ends_contraction(words, key) { key = "'{key}" }
+    words.push(Word { before, text: written, key, offset: start })
     before = ""
   }
 

@@ -3,7 +3,7 @@ fn find(text: Str, term: Str) -> List<Size> { appearances(split(text), keys(term
 
 test "words are split from symbols, and numbers stay whole" {
   expect keys("Earth’s H₂O, at −3.5 °C")
-    == ["earth", "'", "s", "h2o", ",", "at", "-", "3.5", "°", "c"]
+    == ["earth", "'", "'s", "h2o", ",", "at", "-", "3.5", "°", "c"]
   expect keys("water-vapor 10-20") == ["water", "vapor", "10", "-", "20"]
   expect keys(" \u{a0}\t").is_empty()
 }
