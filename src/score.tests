@@ -54,3 +54,11 @@ test "the score counts the right answers, in any order" (typed: [Typed?; 5], see
   expect report[0] == "Ada: {points}/5"
   expect report.size - 1 == 5 - points
 }
+
+test "a student can type what a word processor has made fancy, and the other way round" {
+  (term, text) = each(("acid–base", "acid-base"), ("Cl⁻", "Cl-"), ("fog", "fog…"))
+  source = Passage.read("See [{term}] here.")
+  answers: List<Answer> = [Answer { line: 3, number: 1, text }]
+  paper = Paper { name: "Ada", code: sheet_code.write(source, [0]), code_line: 2, answers }
+  expect report(source, paper) == "Ada: 1/1\n"
+}

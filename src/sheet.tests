@@ -28,3 +28,5 @@ test "a term is hidden inside a longer one, and where it overlaps itself" {
 test "the end of a possessive isn't an appearance of a term" {
   expect outline("[S] waves miss Earth's core", [0]) == ["0 waves miss Earth ' s core"]
 }
+
+expect outline("[acid–base] or acid-base", [0]).all(text => not text.contains("acid"))
