@@ -19,6 +19,31 @@ test "signs and decimal points matter" {
   expect phrase(a).keys != phrase(b).keys
 }
 
+// What a word processor or a typesetter writes, and what's typed for it on a keyboard.
+table Shape  | fancy: Str | plain: Str {
+  word       | "Cl"       | "Cl"
+  digit      | "3"        | "3"
+  space      | " "        | " "
+  ending     | "s"        | "s"
+  hyphen     | "\u{2010}" | "-"
+  fixed      | "\u{2011}" | "-"
+  en_dash    | "–"        | "-"
+  minus      | "−"        | "-"
+  high_minus | "⁻"        | "-"
+  low_minus  | "₋"        | "-"
+  high_plus  | "⁺"        | "+"
+  high_digit | "³"        | "3"
+  low_digit  | "₂"        | "2"
+  apostrophe | "’"        | "'"
+  quote      | "“"        | "\""
+}
+
+test "an answer can always be typed on a keyboard" (shapes: List<Shape>) {
+  fancy = Phrase.read(shapes.map(shape => shape.fancy).join("") + each("", "…"))
+  plain = Phrase.read(shapes.map(shape => shape.plain).join(""))
+  expect fancy?.keys == plain?.keys
+}
+
 test "a wrong choice that would be accepted is refused, however it's written" {
   wrong = each("water vapor", "Water-Vapor", "VAPOR")
   expect vapor(wrong) fails WrongButAccepted { .. }
