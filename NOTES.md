@@ -31,6 +31,8 @@
   a word with a different stem ("erode" for "erosion") isn't noticed.
 - A term inside a longer word ("rain" in "rainfall") isn't hidden, but counts as visible.
 - A term is hidden in its possessive, but the end of "Earth's" or "don't" is never a term.
+- Curly quotes, en dashes, and raised or lowered digits and signs match their keyboard forms, as
+  "Cl⁻" does "Cl-". Other symbols, like "½" and "℃", need that form listed as another answer.
 - Whatever a blank hides is accepted for it, so "clouds" can't be a wrong choice for a blank that
   hides "clouds". A plural that's neither hidden nor listed isn't accepted.
 - A term can be blanked only in a paragraph where it's marked, and only in one paragraph per sheet.

@@ -10,7 +10,7 @@ pub type Phrase { pub readonly text: Text, pub readonly keys: List<Text> } where
 pub fn Phrase.of_words(written: [Word]) -> Phrase? {
   first = try written.find_where(word => word.key is not "\"" | "'")
   last = try written.find_last_where(word => {
-    word.key is not "\"" | "'" | "." | "," | ";" | ":" | "!" | "?"
+    word.key is not "\"" | "'" | "." | "..." | "," | ";" | ":" | "!" | "?"
   })
 
   kept = written[first..last + 1]

@@ -20,14 +20,14 @@ const checksum_size = 4
 type Digit = Size where it < 32
 
 // Spells a term for the checksum. Printed codes depend on this, so unlike the term's keys, it can't
-// change. An apostrophe always stands apart from the words around it.
+// change. Apostrophes, long dashes and minus signs always stand apart from the words around them.
 fn fixed_spelling(term: Phrase) -> Text {
   var spaced = ""
   for c in term.text.chars {
-    spaced.add(if c is '\'' | '‘' | '’' { " {c} " } else { "{c}" })
+    spaced.add(if c is '\'' | '‘' | '’' | '–' | '−' | '⁻' | '₋' { " {c} " } else { "{c}" })
   }
 
-  words.split(spaced).map(word => word.key).join(" ")
+  words.split(spaced).map(word => if word.text is "⁻" | "₋" { "−" } else { word.key }).join(" ")
 }
 
 fn checksum(source: Passage, chosen: [Size]) -> List<Digit> {

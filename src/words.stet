@@ -22,23 +22,32 @@ fn is_inside_number(chars: [Char], at: Size) -> Bool {
     and chars[at + 1].is_digit()
 }
 
+// Word processors change quotes and dashes as people type, and a keyboard has no raised or lowered
+// signs, so all of their shapes are alike.
+fn keyboard_form(c: Char) -> Char {
+  match c {
+    '‘' | '’' => '\''
+    '“' | '”' => '"'
+    '\u{2010}' | '\u{2011}' | '–' | '−' | '⁻' | '₋' => '-'
+    else => c
+  }
+}
+
+fn is_numeral(c: Char) -> Bool { unicode.category(c) is :decimal_number | :other_number }
+
 // A hyphen between words counts as a space. Between digits, it's a range or a minus sign.
 fn is_joining_hyphen(chars: [Char], at: Size) -> Bool {
-  chars[at] is '-' | '\u{2010}' | '\u{2011}'
+  keyboard_form(chars[at]) == '-'
     and 0 < at < chars.size - 1
     and is_word_char(chars[at - 1])
     and is_word_char(chars[at + 1])
-    and not (chars[at - 1].is_digit() and chars[at + 1].is_digit())
+    and not (is_numeral(chars[at - 1]) and is_numeral(chars[at + 1]))
 }
 
-// Word processors change quotes and dashes as people type, so all of their shapes are alike.
 fn key_of(text: Str) -> Text {
-  match text {
-    "‘" | "’" => "'"
-    "“" | "”" => "\""
-    "‐" | "‑" | "–" | "−" => "-"
-    else => unicode.name_key(unicode.nfkc(text))
-  }
+  var plain = ""
+  for c in text.chars { plain.push_char(keyboard_form(c)) }
+  unicode.name_key(unicode.nfkc(plain))
 }
 
 // Says whether `key` would finish a word like "Earth's" or "don't", right after `earlier`.
