@@ -13,6 +13,10 @@ test "answers can be numbered in several ways, in any order" {
     == ["Ada L x 2=a b 1=c 3=0.5 4=d 5=-4 6= 7="]
 }
 
+test "the punctuation after a number isn't part of the answer" {
+  expect outline("Name: A\nCode: x\n1.) ice\n2). fog\n3 - dew") == ["A x 1=ice 2=fog 3=dew"]
+}
+
 test "each student gets all of their own answers, and nobody else's" (sizes: List<u16>) {
   var text = "", expected = List<Text>()
   for student, size in sizes.first_items(5) {
