@@ -17,6 +17,25 @@ test "the punctuation after a number isn't part of the answer" {
   expect outline("Name: A\nCode: x\n1.) ice\n2). fog\n3 - dew") == ["A x 1=ice 2=fog 3=dew"]
 }
 
+test "however an answer is numbered, it's read exactly as typed" {
+  label = each("7.", "7)", "7:", "7.)", "7).", "7):", "(7)", "(7).", "7 .", "7 )", "7 :", "7..")
+  answer = each("fog", "water vapor", "-40", "- 40", ".5", "3.5", "-ide", "(a)", ") a", "")
+  expect outline("Name: A\nCode: x\n{label}{each(" ", "  ")}{answer}") == ["A x 7={answer}"]
+}
+
+test "it needs no space after the punctuation" {
+  label = each("7.", "7)", "7:", "7.)", "7).", "(7)", "(7).")
+  answer = each("fog", "water vapor", "-40", ".5", "-ide")
+  expect outline("Name: A\nCode: x\n{label}{answer}") == ["A x 7={answer}"]
+}
+
+test "a dash can follow the number, unless it might be a minus sign" {
+  label = each("7 -", "7-", "7.-", "7 –", "7 —")
+  answer = each("fog", "water vapor", "-40")
+  expect outline("Name: A\nCode: x\n{label} {answer}") == ["A x 7={answer}"]
+  expect outline("Name: A\nCode: x\n{label} {each("40", ".5")}") == ["line 3"]
+}
+
 test "each student gets all of their own answers, and nobody else's" (sizes: List<u16>) {
   var text = "", expected = List<Text>()
   for student, size in sizes.first_items(5) {
