@@ -49,5 +49,7 @@
 - Asking for more sheets doesn't change the first ones.
 - A paper with a wrong code, an unreadable line or a repeated or unknown number is reported and not
   scored. The other papers still are. A missing answer just loses its point.
+- An answer's number can be followed by any of `.`, `)` and `:`, or by a dash and a space. `3 - 40`
+  is an unreadable line, since the dash might be a minus sign.
 - A code's checksum has 20 bits, so about one wrong code in a million isn't caught, or two where the
   blanks aren't in the order of their marks.

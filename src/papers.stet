@@ -16,14 +16,34 @@ fn Line.field(self, label: Str) -> Text? {
   if written.trim().equals_no_case_ascii(label) { (try value).trim() } else { none }
 }
 
-// Reads "3. fog", "3) fog", "(3) fog", "3: fog" or "3 fog".
+const digits = ascii_set("0123456789")
+const closers = ascii_set(".):")
+
+fn begins_with_number(text: Str) -> Bool { text.trim_prefix(".").skip(0, digits) > 0 }
+
+// Drops the punctuation that follows an answer's number. Returns none if it isn't clear where the
+// answer begins, as in "3 - 40".
+fn without_label(rest: Str) -> Str? {
+  (label, after) = rest.trim().cut(' ')
+  if label.chars.all(c => c is '.' | ')' | ':' | '-' | '–' | '—') {
+    answer = (after else "").trim()
+    has_dash = label.skip(0, closers) < label.size
+    return if has_dash and begins_with_number(answer) { none } else { answer }
+  }
+
+  if rest.starts_with(" ") { return rest.trim() }
+  end = rest.skip(0, closers)
+  if end == 0 { return none }
+
+  // The point in "3).5" belongs to the answer.
+  if end > 1 and begins_with_number(rest[end - 1..]) { rest[end - 1..] } else { rest[end..] }
+}
+
+// Reads "3. fog", "3.) fog", "(3) fog", "3: fog", "3 - fog" or "3 fog".
 fn Line.answer(self) -> Answer? {
   text = @text.trim_prefix("(")
-  end = text.skip(0, ascii_set("0123456789"))
-  number = try text[..end].to_int()
-  if end == text.size { return Answer { line: @number, number, text: "" } }
-  if text[end] is not '.' | ')' | ':' | ' ' { return none }
-  Answer { line: @number, number, text: text[end + 1..].trim() }
+  end = text.skip(0, digits)
+  Answer { line: @number, number: try text[..end].to_int(), text: try without_label(text[end..]) }
 }
 
 fn read_paper(written: [Line]) -> Paper {
