@@ -20,6 +20,13 @@ test "related words and other accepted answers are clues" {
   expect clues_in("[water] in groundwater") == ["groundwater"]
 }
 
+test "an answer that can be read in plain sight is a clue" {
+  expect clues_in("[fog] on a foggy day") == ["foggy"]
+  expect clues_in("[groundwater] is ground water") == ["ground water"]
+  expect clues_in("[water vapor], or water-\nvapor") == ["water- vapor"]
+  expect clues_in("[evaporation], see evaporation¹") == ["evaporation¹"]
+}
+
 test "what the blank hides isn't a clue, and nor is a chance likeness" {
   expect clues_in("[water vapor | vapor] and more water vapor").is_empty()
   expect clues_in("[rain] on a train, [ice] in service").is_empty()
