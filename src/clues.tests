@@ -27,9 +27,39 @@ test "an answer that can be read in plain sight is a clue" {
   expect clues_in("[evaporation], see evaporation¹") == ["evaporation¹"]
 }
 
+test "wherever an answer is broken or joined, it's hidden or else it's a clue" {
+  answer = each("runoff", "groundwater", "water vapor", "body of water")
+  letters = answer.replace(" ", "")
+  at = each(1..letters.size)
+  written = "{letters[..at]}{each("", " ", "-", "-\n", " - ")}{letters[at..]}{each("", "s")}"
+  text = "[{answer}] or {written}."
+  is_hidden = Passage.read(text).blanks[0].starts.size == 2
+  expect clues_in(text) == if is_hidden { [] } else { [written.replace("\n", " ")] }
+}
+
+test "so is a word that's made from it, however short the addition" {
+  (answer, forms) = each(
+    ("sun", "sunny sunless sunning"),
+    ("ice", "icy iced icing"),
+    ("cool", "cooler coolly uncooled"),
+    ("freeze", "freezer refreeze"),
+    ("wood", "wooden"),
+    ("cycle", "recycle recycled"),
+    ("biotic", "abiotic"),
+    ("organic", "inorganic"),
+    ("permeable", "impermeable"),
+    ("compose", "decomposed"),
+  )
+
+  written = "{forms} {answer}{each("¹", "²³")}"
+  expect clues_in("[{answer}] or {written}").join(" ") == written
+  expect clues_in("a [CD] or two CDs") == ["CDs"]
+}
+
 test "what the blank hides isn't a clue, and nor is a chance likeness" {
   expect clues_in("[water vapor | vapor] and more water vapor").is_empty()
   expect clues_in("[rain] on a train, [ice] in service").is_empty()
+  expect clues_in(each("[sea] seal", "[star] start", "[He] her", "[100] 1000")).is_empty()
 }
 
 test "the paragraph on either side and every heading are nearby" {
@@ -52,5 +82,6 @@ test "blanks clash if they overlap, share an answer or suggest each other" {
 }
 
 test "other blanks don't" {
+  expect not has_clash("[biotic] [abiotic]")
   expect not has_clash(each("[water cycle] [water vapor]", "[rain | !snow] [snow | !rain]"))
 }
