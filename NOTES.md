@@ -29,7 +29,9 @@
 ## Other rules that a user would notice
 - Plurals and related words are guessed from English endings. An irregular plural isn't hidden, and
   a word with a different stem ("erode" for "erosion") isn't noticed.
-- A term inside a longer word ("rain" in "rainfall") isn't hidden, but counts as visible.
+- A term isn't hidden inside a longer word ("rainfall", "rainy", "recycled"), or where it's broken up
+  differently ("ground water" for "groundwater"), but it counts as visible. A chance likeness
+  ("drain") doesn't, and nor does the middle of a word ("vapor" in "evaporation").
 - A term is hidden in its possessive, but the end of "Earth's" or "don't" is never a term.
 - Curly quotes, en dashes, and raised or lowered digits and signs match their keyboard forms, as
   "Cl⁻" does "Cl-". Other symbols, like "½" and "℃", need that form listed as another answer.

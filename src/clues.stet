@@ -31,18 +31,59 @@ fn suggests(seen: Str, wanted: Str) -> Bool {
   is_form or is_compound_of(seen, wanted)
 }
 
-// Returns each position in `seen` at which the words suggest `answer`.
-fn suggestions(seen: [Text], answer: Phrase) -> List<Size> {
-  claim if seen == answer.keys { not result.is_empty() }
+// These are too short to make a compound, and leave the word that they're added to easy to read.
+const short_prefixes: List<Text> = ["a", "de", "im", "in", "re", "un"]
+const short_endings: List<Text> = ["ed", "en", "er", "ing", "ly", "y"]
 
-  var starts = List<Size>()
-  for start in 0..=seen.size - answer.keys.size {
-    if every i in 0..answer.keys.size { suggests(seen[start + i], answer.keys[i]) } {
-      starts.push(start)
+// As in "cooler", "icy", "foggy", "CDs", or a word with a footnote's number.
+fn adds_ending(seen: Str, wanted: Str) -> Bool {
+  if wanted.size < 3 { return wanted.size == 2 and seen.strip_prefix(wanted) == "s" }
+  if not seen.starts_with(wanted.trim_suffix("e")) { return false }
+  last = wanted.last_bytes(1)
+  has_footnote = seen.trim_chars(ascii_set("0123456789")) == wanted
+  has_footnote or short_endings.any(ending => {
+    seen.strip_suffix(ending) is some(root)
+      and (root == wanted or wanted.strip_suffix("e") == root or root.strip_prefix(wanted) == last)
+  })
+}
+
+fn shows(seen: Str, wanted: Str) -> Bool {
+  suggests(seen, wanted)
+    or adds_ending(seen, wanted)
+    or (wanted.size >= 4 and short_prefixes.any(prefix => {
+      seen.strip_prefix(prefix) is some(root) and suggests(root, wanted)
+    }))
+}
+
+// Returns how many of the first words spell `letters`, as "ground water" does "groundwater".
+fn count_spelling(seen: [Text], letters: Str) -> Size? {
+  if seen[0].get(0) != letters.get(0) { return none }
+  var spelled = ""
+  for at, key in seen {
+    if key == "-" and not letters.starts_with(spelled + key) { continue }
+    spelled.add(key)
+    if words.is_same_word(spelled, letters) { return at + 1 }
+    if not letters.starts_with(spelled) { return none }
+  }
+
+  none
+}
+
+// Returns the start and the end of each run of words from which `answer` can be read.
+fn sightings(seen: [Text], answer: Phrase) -> List<(Size, Size)> {
+  size = answer.keys.size
+  letters = answer.keys.join("")
+  var runs = List<(Size, Size)>()
+  for start in 0..seen.size {
+    rest = seen[start..]
+    if size <= rest.size and every i in 0..size { shows(rest[i], answer.keys[i]) } {
+      runs.push((start, start + size))
+    } else if count_spelling(rest, letters) is some(count) {
+      runs.push((start, start + count))
     }
   }
 
-  starts
+  runs
 }
 
 // The words `start..end` of a paragraph, which suggest a blank's answer.
@@ -71,8 +112,7 @@ pub fn find(source: Passage, blank: Blank) -> List<Clue> {
   for paragraph in nearby_paragraphs(source, blank.paragraph) {
     seen = source.paragraphs[paragraph].words.map(word => word.key)
     for answer in blank.choices.accepted() {
-      for start in suggestions(seen, answer) {
-        end = start + answer.keys.size
+      for (start, end) in sightings(seen, answer) {
         if paragraph != blank.paragraph or not hides_any(blank, start, end) {
           found.push(Clue { paragraph, start, end })
         }
@@ -89,12 +129,23 @@ fn overlap(a: Blank, b: Blank) -> Bool {
   a.paragraph == b.paragraph and a.starts.any(start => hides_any(b, start, start + a.term().size))
 }
 
+// This is narrower than `sightings`, so that "biotic" and "abiotic" can share a sheet.
+fn suggests_phrase(seen: [Text], answer: Phrase) -> Bool {
+  claim if seen == answer.keys { result }
+
+  for start in 0..=seen.size - answer.keys.size {
+    if every i in 0..answer.keys.size { suggests(seen[start + i], answer.keys[i]) } { return true }
+  }
+
+  false
+}
+
 // Whoever has `answer` could fill in `blank`, or could guess what goes there.
 fn gives_away(answer: Phrase, blank: Blank) -> Bool {
   claim if blank.choices.accepts(answer) { result }
 
-  not suggestions(answer.keys, blank.choices.answer).is_empty()
-    or blank.choices.others.any(other => not suggestions(answer.keys, other).is_empty())
+  suggests_phrase(answer.keys, blank.choices.answer)
+    or blank.choices.others.any(other => suggests_phrase(answer.keys, other))
 }
 
 // Says whether two blanks have to be kept off the same sheet.
