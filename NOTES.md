@@ -16,6 +16,15 @@
 - **May a mistyped code lead to a key with the same terms in other paragraphs?** It can today, as an
   exception to rule 5, because the checksum has only the terms. The two keys differ only in the
   plurals that their blanks hide, and so accept. Catching it would change codes that are in print.
+- **Is a hyphen at the end of a line inside a term?** Taken here as no, since it might end "Cl-" or
+  "short- and long-term". So "water-" and then "vapor" on the next line is printed as
+  "water- vapor", and counts as visible but isn't hidden, which is an exception to rule 2. Inside a
+  mark, the hyphen becomes part of the answer.
+- **Do `[cloud]` and `[clouds]` share their choices?** Taken here as no, since a choice that fits
+  one may not fit the other. In one paragraph they hide the same words, so two sheets can have the
+  same gaps, with no warning, and accept different answers there.
+- **Must the largest possible sheet be found?** The search for room is greedy, so where many terms
+  clash it may find fewer blanks than could fit, and refuse. An exact search can be very slow.
 
 ## Rules that must always hold
 1. Every key matches its own sheet, blank for blank.
@@ -29,8 +38,8 @@
 ## Other rules that a user would notice
 - Plurals and related words are guessed from English endings. An irregular plural isn't hidden, and
   a word with a different stem ("erode" for "erosion") isn't noticed.
-- A term isn't hidden inside a longer word ("rainfall", "rainy", "recycled"), or where it's broken up
-  differently ("ground water" for "groundwater"), but it counts as visible. A chance likeness
+- A term isn't hidden inside a longer word ("rainfall", "rainy", "recycled"), or where it's broken
+  up differently ("ground water" for "groundwater"), but it counts as visible. A chance likeness
   ("drain") doesn't, and nor does the middle of a word ("vapor" in "evaporation").
 - A term is hidden in its possessive, but the end of "Earth's" or "don't" is never a term.
 - Curly quotes, en dashes, and raised or lowered digits and signs match their keyboard forms, as
@@ -41,12 +50,12 @@
 - A mark has to cover whole words, and can't be in a heading. Paragraphs are rewrapped to 76
   columns, and pages are separated by form feeds.
 - The bank is alphabetical, with up to one wrong choice for each blank. A wrong choice that another
-  blank on the sheet accepts isn't used.
+  blank on the sheet accepts isn't used. Wrong choices are printed as they were typed, so a capital
+  can make one stand out.
 - A term that's marked only at the start of sentences loses its capital in the bank and the key,
   unless it looks like a name or begins with a symbol of one or two letters. Any period counts as
   ending a sentence, even in "Dr." `[Newton | Newton]` keeps the capital.
-- Every sheet has as many blanks as were asked for, or nothing is printed. The search for room is
-  greedy, so where many terms clash it may find fewer than could fit.
+- Every sheet has as many blanks as were asked for, or nothing is printed.
 - If no new set of blanks is found, a sheet repeats an earlier one's, with a warning.
 - Asking for more sheets doesn't change the first ones.
 - A paper with a wrong code, an unreadable line or a repeated or unknown number is reported and not

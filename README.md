@@ -17,7 +17,8 @@ be a blank. Other accepted answers follow a `|`, and tempting wrong ones follow 
     Sunlight turns liquid water into [water vapor | vapor | !smoke | !oxygen].
     It cools and forms a [cloud | !rainbow]. Clouds bring [rain].
 
-List a term's choices once, and all of its marks share them. For a plain bracket, write `\[` or `\]`.
+List a term's choices once, and all of its marks share them. For a plain bracket, write `\[` or
+`\]`.
 
 ## Making sheets
 `make` prints the sheets and then their keys, each on its own page. Unless you say otherwise, there
@@ -38,10 +39,11 @@ Each sheet has a code, so scoring doesn't need the seed. Put all of the students
     1. sun
     2. evaporation
 
-Case, spacing, hyphens between words and final punctuation don't matter, but spelling does. You can
-add an accepted answer to the passage and score again. Adding or removing marks or paragraph breaks
-can make old codes stop working. So can new wording, if any paragraph used a term before marking it
-when the sheets were printed. Keep the passage that you printed from.
+Case, extra spaces, a hyphen in place of a space and final punctuation don't matter, but spelling
+does, so "run-off" isn't "runoff" unless you list it. You can add an accepted answer to the passage
+and score again. Adding or removing marks or paragraph breaks can make old codes stop working. So
+can new wording, if any paragraph used a term before marking it when the sheets were printed. Keep
+the passage that you printed from.
 
 The exit code is 1 for a mistake in a file or too many blanks, 2 for a wrong option or a file that
 can't be read, and 3 if output was lost.
@@ -58,15 +60,16 @@ Proved, for every passage that's accepted, starting from its words and marks:
 - **Planning.** A sheet has as many blanks as were asked for, and no two of them overlap or accept
   each other's term. The program still checks those two things as it runs, but they can't fail.
 - **The bank** has exactly one right word for each blank.
-- **The pages.** A gap is printed with the number that its answer has on the key. The sheet and the
-  key carry the same code, and it leads back to their blanks, in order, while the passage is
-  unchanged.
+- **The pages.** Each appearance of a blank's term is printed as a gap of its own, with the number
+  that its answer has on the key. The sheet and the key carry the same code, and it leads back to
+  their blanks, in order, while the passage is unchanged.
 - **Scores.** A paper is scored exactly when its code is recognized and its numbers fit that sheet,
   with none repeated. The score is one point for each answer that its blank accepts.
 
 The proofs are about runs that finish, and don't rule out every crash. These are only tested:
 - **Reading:** both files, splitting text into words, and ignoring case, hyphens and punctuation.
-  So is refusing a passage only when it has a mistake.
+  That decides what counts as an appearance of a term, or as the same answer, in all of the above.
+  Refusing a passage only when it has a mistake is only tested too.
 - **Printing:** wrapping lines, the bank's columns, the spelling of a term in the bank and the key,
   the notes under a key's answers and under a score, and the command line, with which pages it
   prints.
