@@ -5,14 +5,6 @@
   or not, with their regular plurals. Other accepted answers and related words ("evaporates" for
   "evaporation") aren't hidden, since that can turn a sentence into nonsense. They count as an
   answer that's still visible.
-- **How near is nearby?** Taken here as the blank's own paragraph, the paragraph on either side,
-  and any heading.
-- **What if the teacher lists an accepted answer as a wrong choice?** The passage is refused, since
-  only the teacher knows which was meant.
-- **Does a code have to survive any new wording?** Blanks are numbered by where their terms first
-  appear, marked or not, so wording can reorder them. A code survives that if they were in the order
-  of their marks when it was printed, and otherwise it may be refused. Surviving always would take
-  longer codes, and the ones in print are meant never to change.
 - **May a mistyped code lead to a key with the same terms in other paragraphs?** It can today, as an
   exception to rule 5, because the checksum has only the terms. The two keys differ only in the
   plurals that their blanks hide, and so accept. Catching it would change codes that are in print.
@@ -20,11 +12,6 @@
   "short- and long-term". So "water-" and then "vapor" on the next line is printed as
   "water- vapor", and counts as visible but isn't hidden, which is an exception to rule 2. Inside a
   mark, the hyphen becomes part of the answer.
-- **Do `[cloud]` and `[clouds]` share their choices?** Taken here as no, since a choice that fits
-  one may not fit the other. In one paragraph they hide the same words, so two sheets can have the
-  same gaps, with no warning, and accept different answers there.
-- **Must the largest possible sheet be found?** The search for room is greedy, so where many terms
-  clash it may find fewer blanks than could fit, and refuse. An exact search can be very slow.
 
 ## Rules that must always hold
 1. Every key matches its own sheet, blank for blank.
@@ -46,6 +33,10 @@
   "Cl⁻" does "Cl-". Other symbols, like "½" and "℃", need that form listed as another answer.
 - Whatever a blank hides is accepted for it, so "clouds" can't be a wrong choice for a blank that
   hides "clouds". A plural that's neither hidden nor listed isn't accepted.
+- Nearby means the blank's own paragraph, the paragraph on either side, and any heading.
+- A passage that lists an accepted answer as a wrong choice is refused.
+- `[cloud]` and `[clouds]` are separate terms, and don't share their choices. In one paragraph they
+  hide the same words, so two sheets can have the same gaps and accept different answers there.
 - A term can be blanked only in a paragraph where it's marked, and only in one paragraph per sheet.
 - A mark has to cover whole words, and can't be in a heading. Paragraphs are rewrapped to 76
   columns, and pages are separated by form feeds.
@@ -56,11 +47,16 @@
   unless it looks like a name or begins with a symbol of one or two letters. Any period counts as
   ending a sentence, even in "Dr." `[Newton | Newton]` keeps the capital.
 - Every sheet has as many blanks as were asked for, or nothing is printed.
+- The search for room is greedy, so where many terms clash it may find fewer blanks than could fit,
+  and refuse.
 - If no new set of blanks is found, a sheet repeats an earlier one's, with a warning.
 - Asking for more sheets doesn't change the first ones.
 - A paper with a wrong code, an unreadable line or a repeated or unknown number is reported and not
   scored. The other papers still are. A missing answer just loses its point.
 - An answer's number can be followed by any of `.`, `)` and `:`, or by a dash and a space. `3 - 40`
   is an unreadable line, since the dash might be a minus sign.
+- Blanks are numbered by where their terms first appear, marked or not, so new wording can reorder
+  them. A code survives that if they were in the order of their marks when it was printed, and
+  otherwise it may be refused.
 - A code's checksum has 20 bits, so about one wrong code in a million isn't caught, or two where the
   blanks aren't in the order of their marks.
