@@ -62,3 +62,10 @@ test "a student can type what a word processor has made fancy, and the other way
   paper = Paper { name: "Ada", code: sheet_code.write(source, [0]), code_line: 2, answers }
   expect report(source, paper) == "Ada: 1/1\n"
 }
+
+test "a code that's mistyped as the same term's in another paragraph gives the same score" {
+  source = Passage.read("A [cloud] forms. Clouds grow.\n\nIt is cold.\n\nOne [cloud] is dark.\n")
+  answers: List<Answer> = [Answer { line: 3, number: 1, text: "clouds" }]
+  paper = Paper { name: "Ada", code: each("1-P8GG", "2-P8GG"), code_line: 2, answers }
+  expect report(source, paper) == "Ada: 1/1\n"
+}
