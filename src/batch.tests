@@ -28,9 +28,11 @@ table Token   | markup: Str                         | plain: Str {
 type Tokens = List<Token> where 1 <= it.size <= 12
 type Paragraphs = List<Tokens> where 1 <= it.size <= 4
 
+fn Token.is_mark_of(self, term: Str) -> Bool { @plain == term and @markup.starts_with("[") }
+
 // Returns the parts of all of the term's marks. A wrong choice still has its "!".
 fn listed_choices(term: Str, tokens: [Token]) -> List<Text> {
-  marks = tokens.filter(it => it.plain == term and it.markup.starts_with("["))
+  marks = tokens.filter(it => it.is_mark_of(term))
   expect not marks.is_empty()
   marks.flat_map(
     it => it.markup.trim_chars(ascii_set("[]")).split_text(" | ").map(part => copy part)
@@ -104,15 +106,17 @@ fn check_pages(source: Passage, paragraphs: [Tokens], made: Worksheet, blank_cou
     }
   }
 
-  // A blank accepts what any of its term's marks lists and what it hides, and nothing else.
-  own_paragraphs =
-    numbers.filter_map(number => body.find_where(printed => printed.contains(number)))
+  // A blank accepts what any of its term's marks lists and what any of its term's blanks would
+  // hide, and nothing else.
   for typed in vocabulary() {
     answers = List.filled_by(key.size, at => Answer { line: 3, number: at + 1, text: typed })
     report = score.report(source, Paper { name: "Ada", code, code_line: 2, answers })
     for index, term in key {
-      is_hidden = base_form(typed) == term
-        and paragraphs[own_paragraphs[index]].any(token => token.plain.lower_ascii() == typed)
+      is_hidden = base_form(typed) == term and paragraphs.any(tokens => {
+        tokens.any(token => token.is_mark_of(term))
+          and tokens.any(token => token.plain.lower_ascii() == typed)
+      })
+
       miss = report.lines().first_where(line => line.starts_with("  {index + 1}. "))
       expect (miss is none) == (is_hidden or listed[index].has(typed))
       expect (miss?.contains("tempting") else false) == listed[index].has("!{typed}")

@@ -44,6 +44,11 @@ pub type Passage { pub readonly paragraphs: List<Paragraph>, pub readonly blanks
   // Each blank's term really is in its paragraph, and none of its appearances there is missed.
   claim every blank in @blanks { is_in_its_paragraph(blank, @paragraphs) }
 
+  // A code's checksum has only the terms, so it can't tell one of a term's blanks from another.
+  claim every a in @blanks {
+    every b in @blanks { if a.term() == b.term() { a.choices == b.choices } }
+  }
+
 pub spec fn is_in_its_paragraph(blank: Blank, paragraphs: [Paragraph]) -> Bool {
   blank.paragraph < paragraphs.size
     and words.appears_at(paragraphs[blank.paragraph].words, blank.term(), blank.starts[0])

@@ -76,6 +76,17 @@ spec fn points_for(paper: Paper, chosen: [Size], source: Passage) -> Int {
   })
 }
 
+// Sheets with the same terms in the same order give any paper the same score.
+pub proof fn same_terms_same_points(source: Passage, paper: Paper, a: [Size], b: [Size]) {
+  require a.size == b.size and every at in 0..a.size {
+    a[at] < source.blanks.size
+      and b[at] < source.blanks.size
+      and source.blanks[a[at]].term() == source.blanks[b[at]].term()
+  }
+
+  claim points_for(paper, a, source) == points_for(paper, b, source)
+}
+
 // Returns the student's score, and a line for each blank that they missed.
 pub fn report(source: Passage, paper: Paper) -> Text {
   claim succeeds
