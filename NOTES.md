@@ -5,9 +5,6 @@
   or not, with their regular plurals. Other accepted answers and related words ("evaporates" for
   "evaporation") aren't hidden, since that can turn a sentence into nonsense. They count as an
   answer that's still visible.
-- **May a mistyped code lead to a key with the same terms in other paragraphs?** It can today, as an
-  exception to rule 5, because the checksum has only the terms. The two keys differ only in the
-  plurals that their blanks hide, and so accept. Catching it would change codes that are in print.
 - **Is a hyphen at the end of a line inside a term?** Taken here as no, since it might end "Cl-" or
   "short- and long-term". So "water-" and then "vapor" on the next line is printed as
   "water- vapor", and counts as visible but isn't hidden, which is an exception to rule 2. Inside a
@@ -21,6 +18,7 @@
 5. A student gets a point for each accepted answer and for nothing else, and is never scored
    against another sheet's key.
 6. The same passage, seed and options always give the same sheets.
+7. A passage's sheets with the same terms in the same order give any paper the same score.
 
 ## Other rules that a user would notice
 - Plurals and related words are guessed from English endings. An irregular plural isn't hidden, and
@@ -31,8 +29,9 @@
 - A term is hidden in its possessive, but the end of "Earth's" or "don't" is never a term.
 - Curly quotes, en dashes, and raised or lowered digits and signs match their keyboard forms, as
   "Cl⁻" does "Cl-". Other symbols, like "½" and "℃", need that form listed as another answer.
-- Whatever a blank hides is accepted for it, so "clouds" can't be a wrong choice for a blank that
-  hides "clouds". A plural that's neither hidden nor listed isn't accepted.
+- Each blank of a term accepts whatever any of them would hide, in any paragraph where the term is
+  marked, and its key lists those forms. So "clouds" can't be a wrong choice if one of them hides
+  "clouds". A plural that's neither hidden nor listed isn't accepted.
 - Nearby means the blank's own paragraph, the paragraph on either side, and any heading.
 - A passage that lists an accepted answer as a wrong choice is refused.
 - `[cloud]` and `[clouds]` are separate terms, and don't share their choices. In one paragraph they
@@ -60,3 +59,5 @@
   otherwise it may be refused.
 - A code's checksum has 20 bits, so about one wrong code in a million isn't caught, or two where the
   blanks aren't in the order of their marks.
+- The checksum has only the terms, so a mistyped code isn't caught if it names the same terms in
+  other paragraphs. That key has the same answers as the student's own, so the score is the same.

@@ -51,8 +51,8 @@ can't be read, and 3 if output was lost.
 ## What's proved, and what isn't
 Proved, for every passage that's accepted, starting from its words and marks:
 - **Choices.** Each mark makes a blank, and each blank has a mark. A blank accepts its term, the
-  forms that it hides and what any of the term's marks lists, and nothing else. Its wrong choices
-  are just the listed ones, and none of them is also accepted.
+  forms that any of the term's blanks hides and what any of the term's marks lists, and nothing
+  else. Its wrong choices are just the listed ones, and none of them is also accepted.
 - **Gaps.** Each gap's number leads to the term that was there, each answer in the key has a gap,
   and every other word of the passage is unchanged.
 - **Hiding.** Every appearance of a blank's term in its paragraph is hidden, and so are its plurals
@@ -64,7 +64,8 @@ Proved, for every passage that's accepted, starting from its words and marks:
   that its answer has on the key. The sheet and the key carry the same code, and it leads back to
   their blanks, in order, while the passage is unchanged.
 - **Scores.** A paper is scored exactly when its code is recognized and its numbers fit that sheet,
-  with none repeated. The score is one point for each answer that its blank accepts.
+  with none repeated. The score is one point for each answer that its blank accepts. Sheets
+  with the same terms in the same order give any paper the same score.
 
 The proofs are about runs that finish, and don't rule out every crash. These are only tested:
 - **Reading:** both files, splitting text into words, and ignoring case, hyphens and punctuation.

@@ -92,3 +92,9 @@ test "a term that's written twice in a row gets two gaps" {
   expect body(source, Sheet(source, [0]))
     == ["Each (1)______________-(1)______________ bond is strong."]
 }
+
+test "a key lists the forms that its term's other blanks hide, and no others" {
+  source = Passage.read("A [volcano] or volcanoes.\n\nVolcanos.\n\nIt's hot.\n\nOne [volcano].")
+  expect key_page(source, Sheet(source, [1]), "1")
+    == "Key to sheet 1\n\n  1. volcano\n     Also accept: volcanoes\n"
+}

@@ -46,7 +46,9 @@ pub type Passage { pub readonly paragraphs: List<Paragraph>, pub readonly blanks
 
   // A code's checksum has only the terms, so it can't tell one of a term's blanks from another.
   claim every a in @blanks {
-    every b in @blanks { if a.term() == b.term() { a.choices == b.choices } }
+    every b in @blanks {
+      if a.term() == b.term() { a.choices == b.choices }
+    }
   }
 
 pub spec fn is_in_its_paragraph(blank: Blank, paragraphs: [Paragraph]) -> Bool {
@@ -122,52 +124,66 @@ spec fn is_hidden(typed: Phrase, term: [Text], written: [Word]) -> Bool {
   }
 }
 
-// A student can't tell which of a blank's gaps was marked, so what fits any of them is right.
+// Each paragraph where a term is marked has one blank for it, at the first of its marks there.
+fn first_in_each_paragraph(marks: [PlacedMark]) -> List<PlacedMark> {
+  claim every first in result { marks.has(first) }
+  claim every placed in marks {
+    any first in result { first.paragraph == placed.paragraph }
+  }
+
+  var firsts = List<PlacedMark>()
+  for placed in marks {
+    if not firsts.any(first => first.paragraph == placed.paragraph) { firsts.push(placed) }
+  }
+
+  firsts
+}
+
 fn hidden_forms(term: [Text], written: [Word]) -> List<Phrase> {
   claim every typed: Phrase { typed.is_among(result) == is_hidden(typed, term, written) }
 
   words.appearances(written, term).filter_map(at => Phrase.of_words(written[at..at + term.size]))
 }
 
-// The same as `follows_marks`, for one term's marks.
-spec fn has_choices_of(blank: Blank, marks: [PlacedMark], written: [Word]) -> Bool {
-  every typed: Phrase {
-    blank.choices.accepts(typed)
-      == (typed.keys == blank.term()
-        or is_hidden(typed, blank.term(), written)
-        or any placed in marks { typed.is_among(placed.mark.others) })
+// A student can't tell which of a blank's gaps was marked, and a mistyped code can lead to another
+// of the term's blanks. So what fits any gap of any of them is right.
+fn hidden_anywhere(term: [Text], marks: [PlacedMark], paragraphs: [Paragraph]) -> List<Phrase> {
+  proved require every placed in marks { placed.paragraph < paragraphs.size }
+  claim every typed: Phrase {
+    typed.is_among(result)
+      == any placed in marks { is_hidden(typed, term, paragraphs[placed.paragraph].words) }
   }
-    and every typed: Phrase {
-      typed.is_among(blank.choices.wrong)
-        == any placed in marks { typed.is_among(placed.mark.wrong) }
-    }
+
+  first_in_each_paragraph(marks)
+    .flat_map(first => hidden_forms(term, paragraphs[first.paragraph].words))
 }
 
 // `marks` are all of the term's marks in the passage, so its choices need only be listed once.
-// `first` is the first of them in the blank's paragraph.
-fn blank_for(answer: Phrase, marks: [PlacedMark], first: PlacedMark, written: [Word]) -> Blank {
+fn choices_for(answer: Phrase, hidden: [Phrase], marks: [PlacedMark]) -> Choices {
+  claim if succeeds { result.answer == answer }
   claim if succeeds {
-    result.paragraph == first.paragraph and result.choices.answer == answer
+    every typed: Phrase {
+      result.accepts(typed)
+        == (typed.keys == answer.keys
+          or typed.is_among(hidden)
+          or any placed in marks { typed.is_among(placed.mark.others) })
+    }
   }
 
-  claim if succeeds { result.starts == words.appearances(written, answer.keys) }
-  claim if succeeds { has_choices_of(result, marks, written) }
+  claim if succeeds {
+    every typed: Phrase {
+      typed.is_among(result.wrong) == any placed in marks { typed.is_among(placed.mark.wrong) }
+    }
+  }
 
-  others = hidden_forms(answer.keys, written) + marks.flat_map(placed => placed.mark.others)
-  options = Choices(answer, others, marks.flat_map(placed => placed.mark.wrong)) catch e {
+  others = hidden + marks.flat_map(placed => placed.mark.others)
+  Choices(answer, others, marks.flat_map(placed => placed.mark.wrong)) catch e {
     culprit = marks.first_where(placed => placed.mark.wrong.any(wrong => wrong.text == e.choice))
       else panic("every wrong choice comes from a mark")
     fail Problem {
       line: culprit.mark.line,
       message: "\"{e.choice}\" is both a wrong choice and an accepted answer for \"{answer.text}\"",
     }
-  }
-
-  Blank {
-    paragraph: first.paragraph,
-    starts: words.appearances(written, answer.keys),
-    marked_at: first.start,
-    choices: options,
   }
 }
 
@@ -207,16 +223,33 @@ spec fn is_listed_wrong(typed: Phrase, term: [Text], blocks: [Block]) -> Bool {
   }
 }
 
-// The blank's term is marked in its paragraph. It accepts that term, what it hides and what the
-// teacher listed, and nothing else. Its wrong choices are just the ones that the teacher listed.
+spec fn is_marked_in(block: Block, term: [Text]) -> Bool {
+  any mark in block.marks { mark.term.keys == term }
+}
+
+// One of the term's blanks, in any paragraph where it's marked, would hide `typed`.
+spec fn is_hidden_somewhere(
+  typed: Phrase,
+  term: [Text],
+  paragraphs: [Paragraph],
+  blocks: [Block],
+) -> Bool {
+  any index in 0..min(paragraphs.size, blocks.size) {
+    is_marked_in(blocks[index], term) and is_hidden(typed, term, paragraphs[index].words)
+  }
+}
+
+// The blank's term is marked in its paragraph. It accepts that term, what any of the term's blanks
+// hides and what the teacher listed, and nothing else. Its wrong choices are just the ones that the
+// teacher listed.
 spec fn follows_marks(blank: Blank, paragraphs: [Paragraph], blocks: [Block]) -> Bool {
   opaque
   blank.paragraph < paragraphs.size == blocks.size
-    and any mark in blocks[blank.paragraph].marks { mark.term.keys == blank.term() }
+    and is_marked_in(blocks[blank.paragraph], blank.term())
     and every typed: Phrase {
       blank.choices.accepts(typed)
         == (typed.keys == blank.term()
-          or is_hidden(typed, blank.term(), paragraphs[blank.paragraph].words)
+          or is_hidden_somewhere(typed, blank.term(), paragraphs, blocks)
           or is_listed_right(typed, blank.term(), blocks))
     }
     and every typed: Phrase {
@@ -235,10 +268,10 @@ spec fn are_marks_of(marks: [PlacedMark], term: [Text], blocks: [Block]) -> Bool
       and placed.paragraph < blocks.size
       and blocks[placed.paragraph].marks.has(placed.mark)
   }
-    and every block in blocks {
+    and every index, block in blocks {
       every mark in block.marks {
         if mark.term.keys == term {
-          any placed in marks { placed.mark == mark }
+          any placed in marks { placed.mark == mark and placed.paragraph == index }
         }
       }
     }
@@ -263,7 +296,16 @@ fn blanks_for(
     every placed in marks { has_blank(result, term, placed.paragraph) }
   }
 
+  claim if succeeds {
+    every blank in result { blank.term() == term and blank.choices == result[0].choices }
+  }
+
   answer = bank_spelling(marks, paragraphs, nouns)
+  hidden = hidden_anywhere(term, marks, paragraphs)
+  prove every typed: Phrase {
+    is_hidden_somewhere(typed, term, paragraphs, blocks) == typed.is_among(hidden)
+  }
+
   prove every typed: Phrase {
     is_listed_right(typed, term, blocks)
       == any placed in marks { typed.is_among(placed.mark.others) }
@@ -274,20 +316,13 @@ fn blanks_for(
       == any placed in marks { typed.is_among(placed.mark.wrong) }
   }
 
-  var blanks = List<Blank>()
-  for placed in marks {
-    invariant every blank in blanks {
-      follows_marks(blank, paragraphs, blocks)
-        and is_in_its_paragraph(blank, paragraphs)
-        and blank.term() == term
-    }
-
-    if blanks.any(blank => blank.paragraph == placed.paragraph) { continue }
-    blank = blank_for(answer, marks, placed, paragraphs[placed.paragraph].words)
-    blanks.push(blank)
-  }
-
-  blanks
+  options = choices_for(answer, hidden, marks)
+  first_in_each_paragraph(marks).map(first => Blank {
+    paragraph: first.paragraph,
+    starts: words.appearances(paragraphs[first.paragraph].words, term),
+    marked_at: first.start,
+    choices: options,
+  })
 }
 
 pub fn Passage.read(text: Str) -> Passage { Passage.of_blocks(markup.read(text)) }
@@ -314,6 +349,7 @@ fn Passage.of_blocks(blocks: [Block]) -> Passage {
   marks_by_term = all_marks.group_by(placed => placed.mark.term.keys)
   for term, marks in marks_by_term {
     invariant every blank in blanks { follows_marks(blank, paragraphs, blocks) }
+    invariant every blank in blanks { not _rest.has(blank.term()) }
     invariant every placed in all_marks {
       _rest.has(placed.mark.term.keys) or has_blank(blanks, placed.mark.term.keys, placed.paragraph)
     }
