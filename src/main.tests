@@ -116,3 +116,37 @@ test "a reader that goes away ends the tool with 141" with scenarios {
     expect process.wait_for_exit(1m) == 141
   })
 }
+
+test "a named form is hidden, listed in the key and accepted, but nothing is guessed from it"
+    with scenarios {
+  with_tool(() => {
+    write_file("leaf", "A [leaf | =leaves] is green. Leaves fall. Birds leave.\n")
+    expect pages_of("make leaf --sheets 1 --only sheets")[0] == """
+      Sheet 1    Code: 1-ZHPZ
+
+      Name: ____________________________    Date: ______________
+
+      Fill in each blank from the word bank. Blanks with the same number are the
+      same term.
+
+      A (1)______________ is green. (1)______________ fall. Birds leave.
+
+      Word bank
+      ---------
+      * leaf
+
+      """
+
+    write_file("cell", "Each cell has a [nucleus | =nuclei]. Some have two nuclei.\n")
+    expect pages_of("make cell --sheets 1 --only keys")
+      == ["Key to sheet 1    Code: 1-SKFF\n\n  1. nucleus\n     Also accept: nuclei\n"]
+
+    write_file("leaf", "A [leaf | =leaves] is green.\n\nOne [leaf] fell.\n")
+    write_file(
+      "answers",
+      "Name: Ada\nCode: 2-ZHPZ\n1. Leaves\n\nName: Ben\nCode: 2-ZHPZ\n1. leave\n",
+    )
+    expect run_command("score leaf answers")
+      == CommandResult { stdout: "Ada: 1/1\nBen: 0/1\n  1. \"leave\" isn't accepted (key: leaf)\n" }
+  })
+}
