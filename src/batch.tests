@@ -16,6 +16,11 @@ table Token   | markup: Str                         | plain: Str {
   branch      | "[branch | twig | !cloud]"          | "branch"
   later_cloud | "[cloud | haze | !twig]"            | "cloud"
   later_ice   | "[ice]"                             | "ice"
+  leaf        | "[leaf | =leaves | !twig]"          | "leaf"
+  later_leaf  | "[leaf]"                            | "leaf"
+  vein        | "[leaf vein | =Leaves-Trail]"       | "leaf vein"
+  leaves      | "LEAVES"                            | "LEAVES"
+  leave       | "leave"                             | "leave"
   branches    | "branches"                          | "branches"
   bare_water  | "WATER"                             | "WATER"
   bare_vapor  | "vapor"                             | "vapor"
@@ -30,7 +35,8 @@ type Paragraphs = List<Tokens> where 1 <= it.size <= 4
 
 fn Token.is_mark_of(self, term: Str) -> Bool { @plain == term and @markup.starts_with("[") }
 
-// Returns the parts of all of the term's marks. A wrong choice still has its "!".
+// Returns the parts of all of the term's marks. A wrong choice still has its "!", and a named
+// form its "=".
 fn listed_choices(term: Str, tokens: [Token]) -> List<Text> {
   marks = tokens.filter(it => it.is_mark_of(term))
   expect not marks.is_empty()
@@ -43,15 +49,21 @@ fn base_form(word: Str) -> Text {
   word.lower_ascii().replace("clouds", "cloud").replace("branches", "branch")
 }
 
+fn is_named_form(typed: Str, term: Str, tokens: [Token]) -> Bool {
+  listed_choices(term, tokens).any(part => {
+    part.lower_ascii().replace("-", " ") == "={typed.lower_ascii().replace("-", " ")}"
+  })
+}
+
 // Every word that the table has, as a student would type it.
 fn vocabulary() -> List<Text> {
   parts =
-    Token.all.flat_map(it => it.markup.split_in(ascii_set("[|!]")).map(part => copy part.trim()))
+    Token.all.flat_map(it => it.markup.split_in(ascii_set("[|!=]")).map(part => copy part.trim()))
   Set.of(parts.filter(part => not part.is_empty()).map(part => part.lower_ascii())).keys()
 }
 
 // Returns what a paragraph should look like, given which of the key's numbers it has.
-fn expected_text(tokens: [Token], key: [Text], printed: Str) -> Text {
+fn expected_text(tokens: [Token], all_tokens: [Token], key: [Text], printed: Str) -> Text {
   plain = tokens.map(token => token.plain).join(" ")
   written = plain.words().list()
   var shown = written.map(word => copy word)
@@ -60,7 +72,8 @@ fn expected_text(tokens: [Token], key: [Text], printed: Str) -> Text {
     if not printed.contains(gap) { continue }
     size = term.words().count()
     for at in 0..=written.size - size {
-      if base_form(written[at..at + size].join(" ")) != term { continue }
+      run = written[at..at + size].join(" ")
+      if base_form(run) != term and not is_named_form(run, term, all_tokens) { continue }
       shown[at] = gap
       for later in at + 1..at + size { shown[later] = "" }
     }
@@ -76,8 +89,9 @@ fn check_pages(source: Passage, paragraphs: [Tokens], made: Worksheet, blank_cou
   sections = made.student_page.split_text("\n\n").list()
   body = sections[3..sections.size - 1]
   expect body.size == paragraphs.size
+  all_tokens = paragraphs.flat_map(tokens => tokens)
   for index, printed in body {
-    expect printed.replace("\n", " ") == expected_text(paragraphs[index], key, printed)
+    expect printed.replace("\n", " ") == expected_text(paragraphs[index], all_tokens, key, printed)
   }
 
   // Each number is in one paragraph, and the numbers first appear in order.
@@ -86,7 +100,7 @@ fn check_pages(source: Passage, paragraphs: [Tokens], made: Worksheet, blank_cou
   expect numbers.filter_map(number => made.student_page.find_bytes(number)).is_sorted()
 
   entries = sections[sections.size - 1].split('*').list()[1..].map(entry => entry.trim())
-  listed = key.map(term => listed_choices(term, paragraphs.flat_map(tokens => tokens)))
+  listed = key.map(term => listed_choices(term, all_tokens))
   for index, term in key {
     expect entries.filter(entry => listed[index].has(entry)) == [term]
   }
@@ -118,7 +132,8 @@ fn check_pages(source: Passage, paragraphs: [Tokens], made: Worksheet, blank_cou
       })
 
       miss = report.lines().first_where(line => line.starts_with("  {index + 1}. "))
-      expect (miss is none) == (is_hidden or listed[index].has(typed))
+      expect (miss is none)
+        == (is_hidden or listed[index].has(typed) or is_named_form(typed, term, all_tokens))
       expect (miss?.contains("tempting") else false) == listed[index].has("!{typed}")
     }
   }

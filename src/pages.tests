@@ -98,3 +98,22 @@ test "a key lists the forms that its term's other blanks hide, and no others" {
   expect key_page(source, Sheet(source, [1]), "1")
     == "Key to sheet 1\n\n  1. volcano\n     Also accept: volcanoes\n"
 }
+
+test "a named form is hidden wherever its term's blank is, whichever mark names it" {
+  (term, form, near_miss) = each(
+    ("leaf", "leaves", "leave"),
+    ("mice", "mouse", "mouses"),
+    ("ox", "oxen", "oxens"),
+    ("cell nucleus", "cell nuclei", "cells nuclei"),
+  )
+
+  var marks = List.filled(3, "[{term}]")
+  marks[each(0..3)] = "[{term} | {each("={form}", "= {form.upper_ascii()} | ={form}")}]"
+  written = each("{form}", form.upper_ascii(), form.replace(" ", "-"))
+  source = Passage.read("{marks[0]}, {written}, {near_miss}, {marks[1]}\n\n{written}, {marks[2]}")
+  gap = "(1){gap_line}"
+  expect body(source, Sheet(source, [0]))
+    == ["{gap}, {gap}, {near_miss}, {gap}", "{written}, {term}"]
+  expect body(source, Sheet(source, [1]))
+    == ["{term}, {written}, {near_miss}, {term}", "{gap}, {gap}"]
+}
