@@ -1,10 +1,9 @@
 # Notes
 
 ## Open questions about the spec
-- **What is another appearance of a term?** Taken here as the same whole words in any case, marked
-  or not, with their regular plurals. Other accepted answers and related words ("evaporates" for
-  "evaporation") aren't hidden, since that can turn a sentence into nonsense. They count as an
-  answer that's still visible.
+- **Does a symbol count as a word in a named form?** Taken here as yes, as it does everywhere else in
+  a term. So `[percent | =%]` names a form, and `[Na+ | =sodium]` is refused as a word short. An
+  answer that begins with "=" can be listed in quotes.
 - **Is a hyphen at the end of a line inside a term?** Taken here as no, since it might end "Cl-" or
   "short- and long-term". So "water-" and then "vapor" on the next line is printed as
   "water- vapor", and counts as visible but isn't hidden, which is an exception to rule 2. Inside a
@@ -12,7 +11,8 @@
 
 ## Rules that must always hold
 1. Every key matches its own sheet, blank for blank.
-2. A term is blanked only if its other appearances in that paragraph are hidden too.
+2. A term is blanked only if its other appearances in that paragraph are hidden too, named forms
+   included.
 3. No wrong choice is also an accepted answer for the same blank.
 4. The word bank has exactly one right word for each blank.
 5. A student gets a point for each accepted answer and for nothing else, and is never scored
@@ -21,8 +21,12 @@
 7. A passage's sheets with the same terms in the same order give any paper the same score.
 
 ## Other rules that a user would notice
-- Plurals and related words are guessed from English endings. An irregular plural isn't hidden, and
-  a word with a different stem ("erode" for "erosion") isn't noticed.
+- An appearance of a term is the same whole words in any case, marked or not, or their regular
+  plural, or a named form. Other accepted answers and related words ("evaporates" for "evaporation")
+  aren't hidden, but count as an answer that's still visible.
+- Plurals and related words are guessed from English endings, so a word with a different stem
+  ("erode" for "erosion", or "leaves" for "leaf" if it isn't named) isn't noticed.
+- A key lists a named form once, as the teacher first typed it, and before the other answers.
 - A term isn't hidden inside a longer word ("rainfall", "rainy", "recycled"), or where it's broken
   up differently ("ground water" for "groundwater"), but it counts as visible. A chance likeness
   ("drain") doesn't, and nor does the middle of a word ("vapor" in "evaporation").
@@ -31,7 +35,7 @@
   "Cl⁻" does "Cl-". Other symbols, like "½" and "℃", need that form listed as another answer.
 - Each blank of a term accepts whatever any of them would hide, in any paragraph where the term is
   marked, and its key lists those forms. So "clouds" can't be a wrong choice if one of them hides
-  "clouds". A plural that's neither hidden nor listed isn't accepted.
+  "clouds". A plural that's not hidden, named or listed isn't accepted.
 - Nearby means the blank's own paragraph, the paragraph on either side, and any heading.
 - A passage that lists an accepted answer as a wrong choice is refused.
 - `[cloud]` and `[clouds]` are separate terms, and don't share their choices. In one paragraph they
@@ -56,7 +60,7 @@
   is an unreadable line, since the dash might be a minus sign.
 - Blanks are numbered by where their terms first appear, marked or not, so new wording can reorder
   them. A code survives that if they were in the order of their marks when it was printed, and
-  otherwise it may be refused.
+  otherwise it may be refused. Naming a form after printing counts as new wording.
 - A code's checksum has 20 bits, so about one wrong code in a million isn't caught, or two where the
   blanks aren't in the order of their marks.
 - The checksum has only the terms, so a mistyped code isn't caught if it names the same terms in

@@ -20,11 +20,17 @@ be a blank. Other accepted answers follow a `|`, and tempting wrong ones follow 
 List a term's choices once, and all of its marks share them. For a plain bracket, write `\[` or
 `\]`.
 
+An irregular plural is hidden only if it's named. After a `|`, an `=` before some words names another
+form of the term, as in `[leaf | =leaves]` or `[cell nucleus | =cell nuclei]`. A mark may name
+several, each with as many words as the term. All of the term's blanks hide and accept them, but no
+plural or singular is guessed from one. A lone `=` is an ordinary answer.
+
 ## Making sheets
 `make` prints the sheets and then their keys, each on its own page. Unless you say otherwise, there
 are 3 sheets from seed 1, with half of the blanks that would fit, up to 10.
 
-- A blank hides its term all through its paragraph, plurals included, under one number.
+- A blank hides its term all through its paragraph under one number, regular plurals and named forms
+  included.
 - Blanks are spread out, and terms take turns from sheet to sheet.
 - Blanks that overlap, share an answer or suggest each other, like "water" and "water vapor", are
   never on the same sheet.
@@ -42,8 +48,8 @@ Each sheet has a code, so scoring doesn't need the seed. Put all of the students
 Case, extra spaces, a hyphen in place of a space and final punctuation don't matter, but spelling
 does, so "run-off" isn't "runoff" unless you list it. You can add an accepted answer to the passage
 and score again. Adding or removing marks or paragraph breaks can make old codes stop working. So
-can new wording, if any paragraph used a term before marking it when the sheets were printed. Keep
-the passage that you printed from.
+can new wording or a newly named form, if any paragraph used a term before marking it when the sheets
+were printed. Keep the passage that you printed from.
 
 The exit code is 1 for a mistake in a file or too many blanks, 2 for a wrong option or a file that
 can't be read, and 3 if output was lost.
@@ -51,12 +57,13 @@ can't be read, and 3 if output was lost.
 ## What's proved, and what isn't
 Proved, for every passage that's accepted, starting from its words and marks:
 - **Choices.** Each mark makes a blank, and each blank has a mark. A blank accepts its term, the
-  forms that any of the term's blanks hides and what any of the term's marks lists, and nothing
-  else. Its wrong choices are just the listed ones, and none of them is also accepted.
+  forms that any of the term's blanks hides and what any of the term's marks names or lists, and
+  nothing else. Its wrong choices are just the listed ones, and none of them is also accepted.
 - **Gaps.** Each gap's number leads to the term that was there, each answer in the key has a gap,
   and every other word of the passage is unchanged.
 - **Hiding.** Every appearance of a blank's term in its paragraph is hidden, and so are its plurals
-  in -s, -es and -ies, or its singular. Plurals of very short words, like "pH", are left out.
+  in -s, -es and -ies, or its singular, and each form that any of its marks names. Plurals of very
+  short words, like "pH", are left out.
 - **Planning.** A sheet has as many blanks as were asked for, and no two of them overlap or accept
   each other's term. The program still checks those two things as it runs, but they can't fail.
 - **The bank** has exactly one right word for each blank.

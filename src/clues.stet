@@ -90,7 +90,7 @@ fn sightings(seen: [Text], answer: Phrase) -> List<(Size, Size)> {
 pub data Clue { paragraph: Size, start: Size, end: Size }
 
 fn hides_any(blank: Blank, start: Int, end: Int) -> Bool {
-  blank.starts.any(own => own < end and start < own + blank.term().size)
+  blank.starts.any(own => own < end and start < own + blank.term.size())
 }
 
 // Headings are always nearby, because they stand out on the page.
@@ -126,7 +126,7 @@ pub fn find(source: Passage, blank: Blank) -> List<Clue> {
 fn overlap(a: Blank, b: Blank) -> Bool {
   claim result == passage.share_a_word(a, b)
 
-  a.paragraph == b.paragraph and a.starts.any(start => hides_any(b, start, start + a.term().size))
+  a.paragraph == b.paragraph and a.starts.any(start => hides_any(b, start, start + a.term.size()))
 }
 
 // This is narrower than `sightings`, so that "biotic" and "abiotic" can share a sheet.

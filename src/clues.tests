@@ -20,6 +20,10 @@ test "related words and other accepted answers are clues" {
   expect clues_in("[water] in groundwater") == ["groundwater"]
 }
 
+test "a named form is a clue only where it isn't hidden" {
+  expect clues_in("A [leaf | =leaves] or leaves.\n\nLeaves fall.") == ["Leaves"]
+}
+
 test "an answer that can be read in plain sight is a clue" {
   expect clues_in("[fog] on a foggy day") == ["foggy"]
   expect clues_in("[groundwater] is ground water") == ["ground water"]
@@ -73,6 +77,8 @@ test "blanks clash if they overlap, share an answer or suggest each other" {
       "[ground water] table, or [water table]",
       "[rain]\n\n[rain]",
       "[cloud]\n\n[clouds]",
+      "[leaf | =leaves]\n\n[leaves]",
+      "[oak leaf | =oak leaves] or oak [leaves fall]",
       "[water]\n\n[water vapor]",
       "[evaporation]\n\n[evaporates]",
       "[precipitation | rain]\n\n[rain]",

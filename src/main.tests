@@ -60,6 +60,9 @@ test "make says why it can't" with scenarios {
       == refusal(1, "plain has no marks. Put brackets around a term, as in [evaporation]")
     expect run_command("make both")
       == refusal(1, `both:2: "Solid" is both a wrong choice and an accepted answer for "solid"`)
+    write_file("form", "Plants need light.\nA [leaf | =green leaves] takes it in.\n")
+    expect run_command("make form")
+      == refusal(1, `form:2: the form "green leaves" must have as many words as "leaf"`)
     expect run_command("make tiny --blanks 2")
       == refusal(1, "found room for only 1 blank on a sheet. Ask for fewer, or mark more terms")
     expect run_command("make missing") == refusal(2, "missing: no such file or folder")

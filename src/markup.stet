@@ -1,4 +1,5 @@
-// Reads the teacher's markup: `# Heading`, paragraphs, and marks like `[term | also | !wrong]`.
+// Reads the teacher's markup: `# Heading`, paragraphs, and marks like
+// `[term | =form | also | !wrong]`.
 import ./choices { Phrase }
 import ./lines { Problem }
 
@@ -7,6 +8,7 @@ pub data Mark {
   start: Size,  // `start..end` is where the term is in its block's text.
   end: Size,
   term: Phrase,
+  named_forms: List<Phrase>,
   others: List<Phrase>,
   wrong: List<Phrase>,
 }
@@ -16,6 +18,9 @@ pub data Block { is_heading: Bool, text: Text = "", marks: List<Mark> = [] }
 
 // One of the parts of a mark that `|` separates.
 data Part { text: Text = "", is_wrong: Bool = false }
+
+// An "=" with nothing after it is an ordinary answer.
+fn Part.named_form(self) -> Phrase? { Phrase.read(try @text.trim().strip_prefix("=")) }
 
 // A mark whose `]` hasn't been reached yet.
 data OpenMark { line: Int, parts: List<Part> = [], last: Part = Part {} }
@@ -37,10 +42,24 @@ fn Block.close_mark(edit self, open: OpenMark) {
     fail Problem { line, message: "a mark begins with its term, and not with a wrong choice" }
   }
 
-  var accepted = List<Phrase>(), wrong = List<Phrase>()
-  for part in parts {
+  var accepted = List<Phrase>(), named_forms = List<Phrase>(), wrong = List<Phrase>()
+  for at, part in parts {
     phrase = Phrase.read(part.text) else fail Problem { line, message: "a mark has an empty part" }
-    if part.is_wrong { wrong.push(phrase) } else { accepted.push(phrase) }
+    if part.is_wrong {
+      wrong.push(phrase)
+    } else if at > 0 and part.named_form() is some(form) {
+      named_forms.push(form)
+    } else {
+      accepted.push(phrase)
+    }
+  }
+
+  term = accepted[0]
+  if named_forms.first_where(form => form.keys.size != term.keys.size) is some(form) {
+    fail Problem {
+      line,
+      message: "the form \"{form.text}\" must have as many words as \"{term.text}\"",
+    }
   }
 
   // Spaces inside the brackets are only there to make the mark easier to read.
@@ -50,7 +69,8 @@ fn Block.close_mark(edit self, open: OpenMark) {
     line,
     start,
     end: @text.size,
-    term: accepted[0],
+    term,
+    named_forms,
     others: accepted[1..],
     wrong,
   })

@@ -43,6 +43,19 @@ test "every choice of every mark is read, in order" (marks: List<List<Bool>>) {
   expect found.map(mark => (mark.term.text, texts(mark.others), texts(mark.wrong))) == expected
 }
 
+test "an = before some words names a form, but only after a | and not in a wrong choice" {
+  mark = read("[=x | =a b | = c-d | = | =. | e=f | \"=g\" | !=h]")[0].marks[0]
+  expect mark.term.text == "=x" and texts(mark.named_forms) == ["a b", "c-d"]
+  expect texts(mark.others) == ["=", "=", "e=f", "=g"] and texts(mark.wrong) == ["=h"]
+}
+
+test "a named form has as many words as its term" {
+  expect problem("Plants need light.\nA [leaf |\n=green leaves] takes it in.")
+    == `2: the form "green leaves" must have as many words as "leaf"`
+  expect problem("[cell nucleus | =cell-nuclei | =nuclei]")
+    == `1: the form "nuclei" must have as many words as "cell nucleus"`
+}
+
 test "a backslash makes the markup's own characters plain" {
   block = read(`\# \[1\] a|b! c\d \\[x\|y | \!z]`)[0]
   expect block.text == `# [1] a|b! c\d \x|y `

@@ -3,23 +3,22 @@ import unicode
 import ./choices { Choices, Phrase }
 import ./lines { Problem }
 import ./markup { Block, Mark }
-import ./words { Word }
+import ./words { Term, Word }
 
 pub data Paragraph { is_heading: Bool, words: List<Word> }
 
 // One term in one paragraph. It's one question, even if the term appears there several times.
 pub data Blank {
+  term: Term,
   paragraph: Size,
   starts: List<Size>,  // The word at which each appearance starts.
   marked_at: Size,     // The word at which its first mark in the paragraph starts.
   choices: Choices,
-} where starts.size > 0
-
-pub fn Blank.term(self) -> [Text] { @choices.answer.keys }
+} where starts.size > 0 and term.keys == choices.answer.keys
 
 pub spec fn share_a_word(a: Blank, b: Blank) -> Bool {
   a.paragraph == b.paragraph and any own in a.starts {
-    any other in b.starts { own < other + b.term().size and other < own + a.term().size }
+    any other in b.starts { own < other + b.term.size() and other < own + a.term.size() }
   }
 }
 
@@ -47,15 +46,15 @@ pub type Passage { pub readonly paragraphs: List<Paragraph>, pub readonly blanks
   // A code's checksum has only the terms, so it can't tell one of a term's blanks from another.
   claim every a in @blanks {
     every b in @blanks {
-      if a.term() == b.term() { a.choices == b.choices }
+      if a.term.keys == b.term.keys { a.choices == b.choices }
     }
   }
 
 pub spec fn is_in_its_paragraph(blank: Blank, paragraphs: [Paragraph]) -> Bool {
   blank.paragraph < paragraphs.size
-    and words.appears_at(paragraphs[blank.paragraph].words, blank.term(), blank.starts[0])
+    and words.appears_at(paragraphs[blank.paragraph].words, blank.term, blank.starts[0])
     and every start in 0..paragraphs[blank.paragraph].words.size {
-      words.appears_at(paragraphs[blank.paragraph].words, blank.term(), start)
+      words.appears_at(paragraphs[blank.paragraph].words, blank.term, start)
         == blank.starts.has(start)
     }
 }
@@ -66,7 +65,7 @@ data PlacedMark { mark: Mark, paragraph: Size, start: Size }
 fn place(mark: Mark, paragraph: Size, written: [Word]) -> PlacedMark {
   claim if succeeds { result.mark == mark and result.paragraph == paragraph }
 
-  start = words.appearances(written, mark.term.keys)
+  start = words.appearances(written, Term { keys: mark.term.keys })
       .first_where(at => mark.start <= written[at].offset < mark.end)
     else fail Problem { line: mark.line, message: "\"{mark.term.text}\" is only part of a word" }
   PlacedMark { mark, paragraph, start }
@@ -116,10 +115,10 @@ fn bank_spelling(marks: [PlacedMark], paragraphs: [Paragraph], nouns: Set<Text>)
 }
 
 // An appearance of the term is written as `typed`.
-spec fn is_hidden(typed: Phrase, term: [Text], written: [Word]) -> Bool {
+spec fn is_hidden(typed: Phrase, term: Term, written: [Word]) -> Bool {
   any start in 0..written.size {
     words.appears_at(written, term, start)
-      and Phrase.of_words(written[start..start + term.size]) is some(hidden)
+      and Phrase.of_words(written[start..start + term.size()]) is some(hidden)
       and hidden.keys == typed.keys
   }
 }
@@ -139,15 +138,15 @@ fn first_in_each_paragraph(marks: [PlacedMark]) -> List<PlacedMark> {
   firsts
 }
 
-fn hidden_forms(term: [Text], written: [Word]) -> List<Phrase> {
+fn hidden_forms(term: Term, written: [Word]) -> List<Phrase> {
   claim every typed: Phrase { typed.is_among(result) == is_hidden(typed, term, written) }
 
-  words.appearances(written, term).filter_map(at => Phrase.of_words(written[at..at + term.size]))
+  words.appearances(written, term).filter_map(at => Phrase.of_words(written[at..at + term.size()]))
 }
 
 // A student can't tell which of a blank's gaps was marked, and a mistyped code can lead to another
 // of the term's blanks. So what fits any gap of any of them is right.
-fn hidden_anywhere(term: [Text], marks: [PlacedMark], paragraphs: [Paragraph]) -> List<Phrase> {
+fn hidden_anywhere(term: Term, marks: [PlacedMark], paragraphs: [Paragraph]) -> List<Phrase> {
   proved require every placed in marks { placed.paragraph < paragraphs.size }
   claim every typed: Phrase {
     typed.is_among(result)
@@ -159,13 +158,13 @@ fn hidden_anywhere(term: [Text], marks: [PlacedMark], paragraphs: [Paragraph]) -
 }
 
 // `marks` are all of the term's marks in the passage, so its choices need only be listed once.
-fn choices_for(answer: Phrase, hidden: [Phrase], marks: [PlacedMark]) -> Choices {
+fn choices_for(answer: Phrase, forms: [Phrase], marks: [PlacedMark]) -> Choices {
   claim if succeeds { result.answer == answer }
   claim if succeeds {
     every typed: Phrase {
       result.accepts(typed)
         == (typed.keys == answer.keys
-          or typed.is_among(hidden)
+          or typed.is_among(forms)
           or any placed in marks { typed.is_among(placed.mark.others) })
     }
   }
@@ -176,7 +175,7 @@ fn choices_for(answer: Phrase, hidden: [Phrase], marks: [PlacedMark]) -> Choices
     }
   }
 
-  others = hidden + marks.flat_map(placed => placed.mark.others)
+  others = forms + marks.flat_map(placed => placed.mark.others)
   Choices(answer, others, marks.flat_map(placed => placed.mark.wrong)) catch e {
     culprit = marks.first_where(placed => placed.mark.wrong.any(wrong => wrong.text == e.choice))
       else panic("every wrong choice comes from a mark")
@@ -217,6 +216,15 @@ spec fn is_listed_right(typed: Phrase, term: [Text], blocks: [Block]) -> Bool {
   }
 }
 
+// Some mark of the term, anywhere in the passage, names `form` as another form of it.
+spec fn is_named(form: [Text], term: [Text], blocks: [Block]) -> Bool {
+  any block in blocks {
+    any mark in block.marks {
+      mark.term.keys == term and any named in mark.named_forms { named.keys == form }
+    }
+  }
+}
+
 spec fn is_listed_wrong(typed: Phrase, term: [Text], blocks: [Block]) -> Bool {
   any block in blocks {
     any mark in block.marks { mark.term.keys == term and typed.is_among(mark.wrong) }
@@ -230,35 +238,39 @@ spec fn is_marked_in(block: Block, term: [Text]) -> Bool {
 // One of the term's blanks, in any paragraph where it's marked, would hide `typed`.
 spec fn is_hidden_somewhere(
   typed: Phrase,
-  term: [Text],
+  term: Term,
   paragraphs: [Paragraph],
   blocks: [Block],
 ) -> Bool {
   any index in 0..min(paragraphs.size, blocks.size) {
-    is_marked_in(blocks[index], term) and is_hidden(typed, term, paragraphs[index].words)
+    is_marked_in(blocks[index], term.keys) and is_hidden(typed, term, paragraphs[index].words)
   }
 }
 
-// The blank's term is marked in its paragraph. It accepts that term, what any of the term's blanks
-// hides and what the teacher listed, and nothing else. Its wrong choices are just the ones that the
-// teacher listed.
+// The blank's term is marked in its paragraph, and has just the forms that the teacher named. It
+// accepts that term, what any of the term's blanks hides and what the teacher named or listed, and
+// nothing else. Its wrong choices are just the ones that the teacher listed.
 spec fn follows_marks(blank: Blank, paragraphs: [Paragraph], blocks: [Block]) -> Bool {
   opaque
   blank.paragraph < paragraphs.size == blocks.size
-    and is_marked_in(blocks[blank.paragraph], blank.term())
-    and every typed: Phrase {
-      blank.choices.accepts(typed)
-        == (typed.keys == blank.term()
-          or is_hidden_somewhere(typed, blank.term(), paragraphs, blocks)
-          or is_listed_right(typed, blank.term(), blocks))
+    and is_marked_in(blocks[blank.paragraph], blank.term.keys)
+    and every form: List<Text> {
+      blank.term.named_forms.has(form) == is_named(form, blank.term.keys, blocks)
     }
     and every typed: Phrase {
-      typed.is_among(blank.choices.wrong) == is_listed_wrong(typed, blank.term(), blocks)
+      blank.choices.accepts(typed)
+        == (typed.keys == blank.term.keys
+          or is_hidden_somewhere(typed, blank.term, paragraphs, blocks)
+          or is_named(typed.keys, blank.term.keys, blocks)
+          or is_listed_right(typed, blank.term.keys, blocks))
+    }
+    and every typed: Phrase {
+      typed.is_among(blank.choices.wrong) == is_listed_wrong(typed, blank.term.keys, blocks)
     }
 }
 
 spec fn has_blank(blanks: [Blank], term: [Text], paragraph: Int) -> Bool {
-  any blank in blanks { blank.paragraph == paragraph and blank.term() == term }
+  any blank in blanks { blank.paragraph == paragraph and blank.term.keys == term }
 }
 
 // Each of `marks` is one of the term's, and none of the term's is left out.
@@ -279,13 +291,13 @@ spec fn are_marks_of(marks: [PlacedMark], term: [Text], blocks: [Block]) -> Bool
 
 // Makes one blank in each paragraph where the term is marked.
 fn blanks_for(
-  term: [Text],
+  keys: [Text],
   marks: [PlacedMark],
   paragraphs: [Paragraph],
   nouns: Set<Text>,
   blocks: ProofOnly<List<Block>>,
 ) -> List<Blank> {
-  proved require are_marks_of(marks, term, blocks) and paragraphs.size == blocks.size
+  proved require are_marks_of(marks, keys, blocks) and paragraphs.size == blocks.size
   claim if succeeds {
     every blank in result {
       follows_marks(blank, paragraphs, blocks) and is_in_its_paragraph(blank, paragraphs)
@@ -293,31 +305,38 @@ fn blanks_for(
   }
 
   claim if succeeds {
-    every placed in marks { has_blank(result, term, placed.paragraph) }
+    every placed in marks { has_blank(result, keys, placed.paragraph) }
   }
 
   claim if succeeds {
-    every blank in result { blank.term() == term and blank.choices == result[0].choices }
+    every blank in result {
+      blank.term.keys == keys and blank.choices == result[0].choices
+    }
   }
 
   answer = bank_spelling(marks, paragraphs, nouns)
+  named = choices.without_repeats(marks.flat_map(placed => placed.mark.named_forms))
+  term = Term { keys, named_forms: named.map(form => form.keys) }
+  prove every form: List<Text> { term.named_forms.has(form) == is_named(form, keys, blocks) }
+  prove every typed: Phrase { typed.is_among(named) == is_named(typed.keys, keys, blocks) }
   hidden = hidden_anywhere(term, marks, paragraphs)
   prove every typed: Phrase {
     is_hidden_somewhere(typed, term, paragraphs, blocks) == typed.is_among(hidden)
   }
 
   prove every typed: Phrase {
-    is_listed_right(typed, term, blocks)
+    is_listed_right(typed, keys, blocks)
       == any placed in marks { typed.is_among(placed.mark.others) }
   }
 
   prove every typed: Phrase {
-    is_listed_wrong(typed, term, blocks)
+    is_listed_wrong(typed, keys, blocks)
       == any placed in marks { typed.is_among(placed.mark.wrong) }
   }
 
-  options = choices_for(answer, hidden, marks)
+  options = choices_for(answer, named + hidden, marks)
   first_in_each_paragraph(marks).map(first => Blank {
+    term,
     paragraph: first.paragraph,
     starts: words.appearances(paragraphs[first.paragraph].words, term),
     marked_at: first.start,
@@ -349,7 +368,7 @@ fn Passage.of_blocks(blocks: [Block]) -> Passage {
   marks_by_term = all_marks.group_by(placed => placed.mark.term.keys)
   for term, marks in marks_by_term {
     invariant every blank in blanks { follows_marks(blank, paragraphs, blocks) }
-    invariant every blank in blanks { not _rest.has(blank.term()) }
+    invariant every blank in blanks { not _rest.has(blank.term.keys) }
     invariant every placed in all_marks {
       _rest.has(placed.mark.term.keys) or has_blank(blanks, placed.mark.term.keys, placed.paragraph)
     }

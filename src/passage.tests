@@ -33,6 +33,17 @@ test "a plural that the blank hides is accepted" {
   expect texts(blank.choices.accepted()) == ["cloud", "clouds"]
 }
 
+test "a named form is accepted, once and as it was named, whether or not it appears" {
+  text = "A [fish | =fishes | trout | =fry].{each("", " Fry, FISHES.")}\n\nA [fish | fry | =Fry]."
+  for blank in Passage.read(text).blanks {
+    expect texts(blank.choices.accepted()) == ["fish", "fishes", "fry", "trout"]
+  }
+}
+
+test "a named form can't be a wrong choice" {
+  expect Passage.read("A [leaf | =leaves].\n\nA [leaf | !Leaves].") fails Problem { line: 3, .. }
+}
+
 test "a wrong choice can't be accepted by any mark, or be hidden by the blank" {
   expect Passage.read("A [gas | vapor].\n\nA [gas | !Vapor].") fails Problem {
     line: 3,
@@ -60,6 +71,7 @@ table Token | text: Str {
   close     | "]"
   bar       | "|"
   bang      | "!"
+  equals    | "="
   backslash | "\\"
   hash      | "# "
   newline   | "\n"

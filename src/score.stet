@@ -81,7 +81,7 @@ pub proof fn same_terms_same_points(source: Passage, paper: Paper, a: [Size], b:
   require a.size == b.size and every at in 0..a.size {
     a[at] < source.blanks.size
       and b[at] < source.blanks.size
-      and source.blanks[a[at]].term() == source.blanks[b[at]].term()
+      and source.blanks[a[at]].term.keys == source.blanks[b[at]].term.keys
   }
 
   claim points_for(paper, a, source) == points_for(paper, b, source)

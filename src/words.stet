@@ -145,14 +145,28 @@ pub fn is_same_word(a: Str, b: Str) -> Bool {
   a == b or is_plural_of(a, b) or is_plural_of(b, a)
 }
 
-// Says whether the words from `start` on spell `term`, which is a list of keys.
-pub fn appears_at(words: [Word], term: [Text], start: Int) -> Bool {
-  claim result
-    == (0 <= start <= words.size - term.size
-      and every i in 0..term.size { is_same_word(words[start + i].key, term[i]) })
+// What a blank hides: the keys of a term, and of each other form that the teacher has named.
+pub data Term { keys: List<Text>, named_forms: List<List<Text>> = [] }
+  where every form in named_forms { form.size == keys.size }
 
-  if start < 0 or start > words.size - term.size { return false }
-  for i, key in term {
+// How many words each of its appearances has.
+pub fn Term.size(self) -> Size { @keys.size }
+
+// Says whether the words from `start` on spell `term`. Nothing is guessed from a named form.
+pub fn appears_at(words: [Word], term: Term, start: Int) -> Bool {
+  claim result
+    == (0 <= start <= words.size - term.size()
+      and (every i in 0..term.size() { is_same_word(words[start + i].key, term.keys[i]) }
+        or any form in term.named_forms {
+          every i, key in form { words[start + i].key == key }
+        }))
+
+  if start < 0 or start > words.size - term.size() { return false }
+  for form in term.named_forms {
+    if every i, key in form { words[start + i].key == key } { return true }
+  }
+
+  for i, key in term.keys {
     if not is_same_word(words[start + i].key, key) { return false }
   }
 
@@ -160,7 +174,7 @@ pub fn appears_at(words: [Word], term: [Text], start: Int) -> Bool {
 }
 
 // Returns where each appearance of `term` starts, in order.
-pub fn appearances(words: [Word], term: [Text]) -> List<Size> {
+pub fn appearances(words: [Word], term: Term) -> List<Size> {
   claim every start in result { appears_at(words, term, start) }
   claim every start in 0..words.size {
     if appears_at(words, term, start) { result.has(start) }

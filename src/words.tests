@@ -1,5 +1,5 @@
 fn keys(text: Str) -> List<Text> { split(text).map(word => word.key) }
-fn find(text: Str, term: Str) -> List<Size> { appearances(split(text), keys(term)) }
+fn find(text: Str, term: Str) -> List<Size> { appearances(split(text), Term { keys: keys(term) }) }
 
 test "words are split from symbols, and numbers stay whole" {
   expect keys("Earth’s H₂O, at −3.5 °C")
