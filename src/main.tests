@@ -153,3 +153,38 @@ test "a named form is hidden, listed in the key and accepted, but nothing is gue
       == CommandResult { stdout: "Ada: 1/1\nBen: 0/1\n  1. \"leave\" isn't accepted (key: leaf)\n" }
   })
 }
+
+test "a term that's split at the end of a line is refused by both commands" with scenarios {
+  with_tool(() => {
+    (text, line) = each(
+      ("The sun causes [evaporation].\nHeat speeds up evapo-\nration.\n", 2),
+      ("Air holds [water-\nvapor].\n", 1),
+    )
+
+    write_file("split", text)
+    write_file("answers", sample_answers)
+    ran = run_command(each("make split --sheets 1", "score split answers"))
+    expect ran.exit_code == 1 and ran.stdout == ""
+    expect ran.stderr.starts_with("worksheets: split:{line}: ") and ran.stderr.contains("hyphen")
+  })
+}
+
+test "any other hyphen at the end of a line is printed, with a space after it" with scenarios {
+  with_tool(() => {
+    write_file("cloud", "A [cloud] has short-\nand long-term effects.\n")
+    expect pages_of("make cloud --sheets 1 --only sheets")[0] == """
+      Sheet 1    Code: 1-P8GG
+
+      Name: ____________________________    Date: ______________
+
+      Fill in each blank from the word bank.
+
+      A (1)______________ has short- and long-term effects.
+
+      Word bank
+      ---------
+      * cloud
+
+      """
+  })
+}
