@@ -4,10 +4,10 @@
 - **Does a symbol count as a word in a named form?** Taken here as yes, as it does everywhere else in
   a term. So `[percent | =%]` names a form, and `[Na+ | =sodium]` is refused as a word short. An
   answer that begins with "=" can be listed in quotes.
-- **Is a hyphen at the end of a line inside a term?** Taken here as no, since it might end "Cl-" or
-  "short- and long-term". So "water-" and then "vapor" on the next line is printed as
-  "water- vapor", and counts as visible but isn't hidden, which is an exception to rule 2. Inside a
-  mark, the hyphen becomes part of the answer.
+- **Is a term that's split over three lines refused, or one that's split by a soft hyphen?** Taken
+  here as no, since lines are joined two at a time, and invisible characters are dropped as a file
+  is read. Beside a blank, such a term isn't hidden, and the key says that it's visible. Inside a
+  mark, a soft hyphen at the end of a line becomes a space in the answer.
 
 ## Rules that must always hold
 1. Every key matches its own sheet, blank for blank.
@@ -33,6 +33,8 @@
 - A term is hidden in its possessive, but the end of "Earth's" or "don't" is never a term.
 - Curly quotes, en dashes, and raised or lowered digits and signs match their keyboard forms, as
   "Cl⁻" does "Cl-". Other symbols, like "½" and "℃", need that form listed as another answer.
+- At the end of a line, an en dash or a minus sign counts as a hyphen, but a raised or lowered one
+  doesn't. Brackets don't hide a split, so "[water]-" and "vapor" is refused beside `[water vapor]`.
 - Each blank of a term accepts whatever any of them would hide, in any paragraph where the term is
   marked, and its key lists those forms. So "clouds" can't be a wrong choice if one of them hides
   "clouds". A plural that's not hidden, named or listed isn't accepted.

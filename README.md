@@ -25,6 +25,15 @@ form of the term, as in `[leaf | =leaves]` or `[cell nucleus | =cell nuclei]`. A
 several, each with as many words as the term. All of the term's blanks hide and accept them, but no
 plural or singular is guessed from one. A lone `=` is an ordinary answer.
 
+A term can't be split by a hyphen at the end of a line, as "evapo-" and "ration" or "water-" and
+"vapor" are in text that's pasted from a book. When a line ends in a letter and a hyphen, both
+commands refuse the passage and name that line if:
+- the break is in the middle of a mark's term or of one of its choices; or
+- joining the two lines, with the hyphen or without it, would make an appearance across the break of
+  a term that's marked in that paragraph. Plurals and named forms count.
+
+Any other hyphen at the end of a line is kept, with a space after it, as in "short- and long-term".
+
 ## Making sheets
 `make` prints the sheets and then their keys, each on its own page. Unless you say otherwise, there
 are 3 sheets from seed 1, with half of the blanks that would fit, up to 10.
@@ -77,7 +86,8 @@ Proved, for every passage that's accepted, starting from its words and marks:
 The proofs are about runs that finish, and don't rule out every crash. These are only tested:
 - **Reading:** both files, splitting text into words, and ignoring case, hyphens and punctuation.
   That decides what counts as an appearance of a term, or as the same answer, in all of the above.
-  Refusing a passage only when it has a mistake is only tested too.
+  Refusing a term that's split at the end of a line is only tested too, and so is refusing a passage
+  only when it has a mistake.
 - **Printing:** wrapping lines, the bank's columns, the spelling of a term in the bank and the key,
   the notes under a key's answers and under a score, and the command line, with which pages it
   prints.

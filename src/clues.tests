@@ -27,7 +27,7 @@ test "a named form is a clue only where it isn't hidden" {
 test "an answer that can be read in plain sight is a clue" {
   expect clues_in("[fog] on a foggy day") == ["foggy"]
   expect clues_in("[groundwater] is ground water") == ["ground water"]
-  expect clues_in("[water vapor], or water-\nvapor") == ["water- vapor"]
+  expect clues_in("[water vapor]\n\nOr water-\nvapor") == ["water- vapor"]
   expect clues_in("[evaporation], see evaporation¹") == ["evaporation¹"]
 }
 
@@ -35,10 +35,13 @@ test "wherever an answer is broken or joined, it's hidden or else it's a clue" {
   answer = each("runoff", "groundwater", "water vapor", "body of water")
   letters = answer.replace(" ", "")
   at = each(1..letters.size)
-  written = "{letters[..at]}{each("", " ", "-", "-\n", " - ")}{letters[at..]}{each("", "s")}"
+  written = "{letters[..at]}{each("", " ", "-", "- ", " - ")}{letters[at..]}{each("", "s")}"
   text = "[{answer}] or {written}."
   is_hidden = Passage.read(text).blanks[0].starts.size == 2
-  expect clues_in(text) == if is_hidden { [] } else { [written.replace("\n", " ")] }
+  expect clues_in(text) == if is_hidden { [] } else { [written] }
+
+  // A split at the end of a line is refused only in a paragraph where the term is marked.
+  expect clues_in("[{answer}]\n\n{written.replace("- ", "-\n")}") == [written]
 }
 
 test "so is a word that's made from it, however short the addition" {

@@ -1,6 +1,7 @@
 // Reads the teacher's markup: `# Heading`, paragraphs, and marks like
 // `[term | =form | also | !wrong]`.
 import ./choices { Phrase }
+import ./hyphens { Break }
 import ./lines { Problem }
 
 pub data Mark {
@@ -14,10 +15,15 @@ pub data Mark {
 }
 
 // A heading or a paragraph. Its text has each mark's term in place of the mark.
-pub data Block { is_heading: Bool, text: Text = "", marks: List<Mark> = [] }
+pub data Block {
+  is_heading: Bool,
+  text: Text = "",
+  marks: List<Mark> = [],
+  breaks: List<Break> = [],
+}
 
 // One of the parts of a mark that `|` separates.
-data Part { text: Text = "", is_wrong: Bool = false }
+data Part { text: Text = "", is_wrong: Bool = false, breaks: List<Break> = [] }
 
 // An "=" with nothing after it is an ordinary answer.
 fn Part.named_form(self) -> Phrase? { Phrase.read(try @text.trim().strip_prefix("=")) }
@@ -44,6 +50,7 @@ fn Block.close_mark(edit self, open: OpenMark) {
 
   var accepted = List<Phrase>(), named_forms = List<Phrase>(), wrong = List<Phrase>()
   for at, part in parts {
+    hyphens.check_part(part.text, part.breaks)
     phrase = Phrase.read(part.text) else fail Problem { line, message: "a mark has an empty part" }
     if part.is_wrong {
       wrong.push(phrase)
@@ -116,6 +123,14 @@ fn read_block(texts: [Text], first_line: Int, is_heading: Bool) -> Block {
       } else {
         block.text.push_char(c)
       }
+    }
+
+    // A hyphen that's followed by a `]` is part of the term, as in "[Cl-]".
+    if text.ends_with("]") { continue }
+    if edit open is some(mark) {
+      if hyphens.break_at_end(mark.last.text, line) is some(one) { mark.last.breaks.push(one) }
+    } else if hyphens.break_at_end(block.text, line) is some(one) {
+      block.breaks.push(one)
     }
   }
 

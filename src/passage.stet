@@ -1,6 +1,7 @@
 // A passage, and all of the blanks that its marks allow.
 import unicode
 import ./choices { Choices, Phrase }
+import ./hyphens
 import ./lines { Problem }
 import ./markup { Block, Mark }
 import ./words { Term, Word }
@@ -344,7 +345,17 @@ fn blanks_for(
   })
 }
 
-pub fn Passage.read(text: Str) -> Passage { Passage.of_blocks(markup.read(text)) }
+pub fn Passage.read(text: Str) -> Passage {
+  blocks = markup.read(text)
+  source = Passage.of_blocks(blocks)
+  for index, block in blocks {
+    if block.breaks.is_empty() { continue }
+    terms = source.blanks.filter(blank => blank.paragraph == index).map(blank => blank.term)
+    hyphens.check_paragraph(block.text, source.paragraphs[index].words, block.breaks, terms)
+  }
+
+  source
+}
 
 fn Passage.of_blocks(blocks: [Block]) -> Passage {
   claim if succeeds {

@@ -173,7 +173,7 @@ table Scrap  | text: Str {
 test "a passage is refused at the first hyphen that splits a term, and only then" (
   scraps: List<Scrap>,
 ) {
-  forms = ["evaporation", "water vapor", "water vapors", "leaves"]
+  forms = ["evaporation", "water vapor", "waters vapor", "water vapors", "waters vapors", "leaves"]
   text = " {scraps.map(scrap => scrap.text).join("")}x "
   var expected: Int? = none
   for at in reverse 0..text.size {

@@ -35,6 +35,12 @@ fn keyboard_form(c: Char) -> Char {
 
 fn is_numeral(c: Char) -> Bool { unicode.category(c) is :decimal_number | :other_number }
 
+// An accent that's written after a letter counts as part of it.
+pub fn is_letter(c: Char) -> Bool { is_word_char(c) and not is_numeral(c) }
+
+// A raised or lowered minus sign is typed as a hyphen, but it never splits a word.
+pub fn is_hyphen(c: Char) -> Bool { keyboard_form(c) == '-' and c is not '⁻' | '₋' }
+
 // A hyphen between words counts as a space. Between digits, it's a range or a minus sign.
 fn is_joining_hyphen(chars: [Char], at: Size) -> Bool {
   keyboard_form(chars[at]) == '-'
