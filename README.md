@@ -75,6 +75,7 @@ Proved, for every passage that's accepted, starting from its words and marks:
   short words, like "pH", are left out.
 - **Planning.** A sheet has as many blanks as were asked for, and no two of them overlap or accept
   each other's term. The program still checks those two things as it runs, but they can't fail.
+- **Giveaways.** Searching a paragraph for an answer always finds the words that spell it exactly.
 - **The bank** has exactly one right word for each blank.
 - **The pages.** Each appearance of a blank's term is printed as a gap of its own, with the number
   that its answer has on the key. The sheet and the key carry the same code, and it leads back to
@@ -91,8 +92,10 @@ The proofs are about runs that finish, and don't rule out every crash. These are
 - **Printing:** wrapping lines, the bank's columns, the spelling of a term in the bank and the key,
   the notes under a key's answers and under a score, and the command line, with which pages it
   prints.
-- **Choosing:** how many blanks fit, spreading them out, numbering them in reading order, noticing
-  giveaways, and which wrong choices go in the bank.
+- **Choosing:** how many blanks fit, spreading them out, numbering them in reading order, and which
+  wrong choices go in the bank.
+- **The rest of noticing giveaways:** related words, which paragraphs and answers are searched, and
+  leaving out what a blank hides.
 - **Codes that are mistyped, or read after the passage has changed.** It's proved that the blanks
   which are found have the code's checksum, but other blanks can have it too (see NOTES.md).
 - **That a seed repeats its sheets.** The compiler does check that the code which makes a batch

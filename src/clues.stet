@@ -69,8 +69,20 @@ fn count_spelling(seen: [Text], letters: Str) -> Size? {
   none
 }
 
+spec fn spells_at(seen: [Text], answer: Phrase, start: Int) -> Bool {
+  0 <= start <= seen.size - answer.keys.size
+    and every i in 0..answer.keys.size { seen[start + i] == answer.keys[i] }
+}
+
 // Returns the start and the end of each run of words from which `answer` can be read.
 fn sightings(seen: [Text], answer: Phrase) -> List<(Size, Size)> {
+  // Words that spell the answer exactly are always noticed.
+  claim every start in 0..seen.size {
+    if spells_at(seen, answer, start) {
+      any run in result { run.0 == start and run.1 == start + answer.keys.size }
+    }
+  }
+
   size = answer.keys.size
   letters = answer.keys.join("")
   var runs = List<(Size, Size)>()
