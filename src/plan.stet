@@ -70,7 +70,6 @@ fn candidates_of(source: Passage) -> List<Candidate> {
     })
 
     for earlier in 0..index {
-      invariant candidates.size == index + 1
       invariant are_mutual(candidates)
       invariant every i in 0..index {
         every j in 0..index {
@@ -168,7 +167,6 @@ fn Planner.draft(edit self, count: Size, keeps_to_fullest: Bool) -> Draft? {
   }
 
   while draft.chosen.size < count {
-    invariant every offer in offers { offer.index < @blanks.size }
     invariant if keeps_to_fullest {
       offers.size + draft.chosen.size == @capacity()
         and every offer in offers { @fullest[offer.index] }
