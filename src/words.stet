@@ -148,7 +148,8 @@ fn is_plural_of(plural: Str, singular: Str) -> Bool {
 pub fn is_same_word(a: Str, b: Str) -> Bool {
   claim result == (a == b or is_regular_plural(a, b) or is_regular_plural(b, a))
 
-  a == b or is_plural_of(a, b) or is_plural_of(b, a)
+  // A word and its plural begin alike, and testing that first makes a search quicker.
+  a.get(0) == b.get(0) and (a == b or is_plural_of(a, b) or is_plural_of(b, a))
 }
 
 // What a blank hides: the keys of a term, and of each other form that the teacher has named.
