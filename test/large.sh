@@ -21,3 +21,20 @@ awk 'BEGIN {
 awk '/Key to sheet/ { print "Name: Student"; print "Code: " $NF } /^ *[0-9]+\. term/' out > answers
 "$PROGRAM" score passage answers > scores
 [ "$(grep -c '^Student: 200/200$' scores)" = 30 ]
+
+# The same chapter as one paragraph, with a named form in each mark and 4,000 lines that end in a
+# hyphen. Only the last of them splits a term.
+awk 'BEGIN {
+  for (n = 1000; n < 3000; n++) {
+    print "Warm air rises over the sea and cools, and the [term" n " | =form" n "] fol-"
+    print "lows each earlier form" n " a-"
+  }
+  print "long, as does for-"
+  print "m2999."
+}' > pasted
+
+code=0
+"$PROGRAM" make pasted > out 2> err || code=$?
+[ "$code" = 1 ]
+[ ! -s out ]
+grep -q '^worksheets: pasted:4001: the hyphen' err
