@@ -1,9 +1,10 @@
 # Notes
 
 ## Open questions about the spec
-- **Does a symbol count as a word in a named form?** Taken here as yes, as it does everywhere else in
-  a term. So `[percent | =%]` names a form, and `[Na+ | =sodium]` is refused as a word short. An
-  answer that begins with "=" can be listed in quotes.
+- **Does a symbol count as a word in a named form?** Taken here as yes, as it does everywhere else
+  in a term. So `[percent | =%]` names a form, while `[Na+ | =sodium]` and
+  `[wolf's den | =wolves' dens]` are each refused as a word short. An answer that begins with "="
+  can be listed in quotes.
 - **Is a term that's split over three lines refused, or one that's split by a soft hyphen?** Taken
   here as no, since lines are joined two at a time, and invisible characters are dropped as a file
   is read. Beside a blank, such a term isn't hidden, and the key says that it's visible. Inside a

@@ -20,10 +20,10 @@ be a blank. Other accepted answers follow a `|`, and tempting wrong ones follow 
 List a term's choices once, and all of its marks share them. For a plain bracket, write `\[` or
 `\]`.
 
-An irregular plural is hidden only if it's named. After a `|`, an `=` before some words names another
-form of the term, as in `[leaf | =leaves]` or `[cell nucleus | =cell nuclei]`. A mark may name
-several, each with as many words as the term. All of the term's blanks hide and accept them, but no
-plural or singular is guessed from one. A lone `=` is an ordinary answer.
+An irregular plural is hidden only if it's named. After a `|`, an `=` before some words names
+another form of the term, as in `[leaf | =leaves]` or `[cell nucleus | =cell nuclei]`. A mark may
+name several, each with as many words as the term. All of the term's blanks hide and accept them,
+but no plural or singular is guessed from one. A lone `=` is an ordinary answer.
 
 A term can't be split by a hyphen at the end of a line, as "evapo-" and "ration" or "water-" and
 "vapor" are in text that's pasted from a book. When a line ends in a letter and a hyphen, both
@@ -57,8 +57,8 @@ Each sheet has a code, so scoring doesn't need the seed. Put all of the students
 Case, extra spaces, a hyphen in place of a space and final punctuation don't matter, but spelling
 does, so "run-off" isn't "runoff" unless you list it. You can add an accepted answer to the passage
 and score again. Adding or removing marks or paragraph breaks can make old codes stop working. So
-can new wording or a newly named form, if any paragraph used a term before marking it when the sheets
-were printed. Keep the passage that you printed from.
+can new wording or a newly named form, if any paragraph used a term before marking it when the
+sheets were printed. Keep the passage that you printed from.
 
 The exit code is 1 for a mistake in a file or too many blanks, 2 for a wrong option or a file that
 can't be read, and 3 if output was lost.
@@ -81,8 +81,8 @@ Proved, for every passage that's accepted, starting from its words and marks:
   that its answer has on the key. The sheet and the key carry the same code, and it leads back to
   their blanks, in order, while the passage is unchanged.
 - **Scores.** A paper is scored exactly when its code is recognized and its numbers fit that sheet,
-  with none repeated. The score is one point for each answer that its blank accepts. Sheets
-  with the same terms in the same order give any paper the same score.
+  with none repeated. The score is one point for each answer that its blank accepts. Sheets with the
+  same terms in the same order give any paper the same score.
 
 The proofs are about runs that finish, and don't rule out every crash. These are only tested:
 - **Reading:** both files, splitting text into words, and ignoring case, hyphens and punctuation.
