@@ -1,14 +1,13 @@
 # Notes
 
 ## Open questions about the spec
-- **Does a symbol count as a word in a named form?** Taken here as yes, as it does everywhere else
-  in a term. So `[percent | =%]` names a form, while `[Na+ | =sodium]` and
-  `[wolf's den | =wolves' dens]` are each refused as a word short. An answer that begins with "="
-  can be listed in quotes.
-- **Is a term that's split over three lines refused, or one that's split by a soft hyphen?** Taken
-  here as no, since lines are joined two at a time, and invisible characters are dropped as a file
-  is read. Beside a blank, such a term isn't hidden, and the key says that it's visible. Inside a
-  mark, a soft hyphen at the end of a line becomes a space in the answer.
+- **May a starred term be moved to a paragraph with a giveaway, just to make the sheets differ?**
+  Taken here as no, though any other blank may be. If the term has a blank without a giveaway, one
+  with a giveaway is used only to find room for the other blanks. So a sheet repeats an earlier one,
+  with the usual warning, sooner than give a starred term away.
+- **Which of two starred terms that clash is "the later one"?** Taken here as the one whose first
+  star comes later, wherever their unstarred marks are. If several pairs clash, the message is about
+  the first star that clashes with an earlier one.
 
 ## Rules that must always hold
 1. Every key matches its own sheet, blank for blank.
@@ -20,6 +19,9 @@
    against another sheet's key.
 6. The same passage, seed and options always give the same sheets.
 7. A passage's sheets with the same terms in the same order give any paper the same score.
+8. Every sheet has a blank for each starred term, or nothing is printed.
+9. `terms` names exactly the sheets on which `make`, with the same options, asks for each term.
+10. Adding or removing stars never changes a paper's score.
 
 ## Other rules that a user would notice
 - An appearance of a term is the same whole words in any case, marked or not, or their regular
@@ -27,6 +29,8 @@
   aren't hidden, but count as an answer that's still visible.
 - Plurals and related words are guessed from English endings, so a word with a different stem
   ("erode" for "erosion", or "leaves" for "leaf" if it isn't named) isn't noticed.
+- A symbol counts as a word in a named form, so `[percent | =%]` names one, while `[Na+ | =sodium]`
+  is refused as a word short. An answer that begins with "=" can be listed in quotes.
 - A key lists a named form once, as the teacher first typed it, and before the other answers.
 - A term isn't hidden inside a longer word ("rainfall", "rainy", "recycled"), or where it's broken
   up differently ("ground water" for "groundwater"), but it counts as visible. A chance likeness
@@ -36,6 +40,11 @@
   "Cl⁻" does "Cl-". Other symbols, like "½" and "℃", need that form listed as another answer.
 - At the end of a line, an en dash or a minus sign counts as a hyphen, but a raised or lowered one
   doesn't. Brackets don't hide a split, so "[water]-" and "vapor" is refused beside `[water vapor]`.
+- A soft hyphen that ends a line is refused wherever a hyphen would be. Any other is dropped, like
+  the rest of the invisible characters.
+- Outside a mark, a term that's split by hyphens over three lines isn't refused.
+- Only a mark's first `*` is a star, so `[**]` stars the term "*". A term that begins with a `*` and
+  has no star can be written in quotes. `[*!fog]` is refused, as `[!fog]` is.
 - Each blank of a term accepts whatever any of them would hide, in any paragraph where the term is
   marked, and its key lists those forms. So "clouds" can't be a wrong choice if one of them hides
   "clouds". A plural that's not hidden, named or listed isn't accepted.
@@ -55,6 +64,9 @@
 - Every sheet has as many blanks as were asked for, or nothing is printed.
 - The search for room is greedy, so where many terms clash it may find fewer blanks than could fit,
   and refuse.
+- The blanks that fit beside the starred terms are counted with each of those in the paragraph that
+  seems to leave the most room, even if it has a giveaway there.
+- A starred term's paragraphs take turns from sheet to sheet, if they're equally good.
 - If no new set of blanks is found, a sheet repeats an earlier one's, with a warning.
 - Asking for more sheets doesn't change the first ones.
 - A paper with a wrong code, an unreadable line or a repeated or unknown number is reported and not
