@@ -33,6 +33,7 @@ commands refuse the passage and name that line if:
   a term that's marked in that paragraph. Plurals and named forms count.
 
 Any other hyphen at the end of a line is kept, with a space after it, as in "short- and long-term".
+An invisible soft hyphen that ends a line is refused in the same places, and is otherwise dropped.
 
 ## Making sheets
 `make` prints the sheets and then their keys, each on its own page. Unless you say otherwise, there

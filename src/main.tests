@@ -159,6 +159,7 @@ test "a term that's split at the end of a line is refused by both commands" with
     (text, line) = each(
       ("The sun causes [evaporation].\nHeat speeds up evapo-\nration.\n", 2),
       ("Air holds [water-\nvapor].\n", 1),
+      ("The sun is hot.\nIt causes [evapo\u{ad}\nration].\n", 2),
     )
 
     write_file("split", text)

@@ -2,7 +2,7 @@
 // `[term | =form | also | !wrong]`.
 import ./choices { Phrase }
 import ./hyphens { Break }
-import ./lines { Problem }
+import ./lines { Line, Problem }
 
 pub data Mark {
   line: Int,
@@ -98,12 +98,12 @@ fn unescape(text: Str) -> List<(Char, Bool)> {
 }
 
 // A mark can run over the end of a line, but not past the end of its block.
-fn read_block(texts: [Text], first_line: Int, is_heading: Bool) -> Block {
+fn read_block(written: [Line], first_line: Int, is_heading: Bool) -> Block {
   var block = Block { is_heading }
   var open: OpenMark? = none
-  for index, text in texts {
+  for index, typed in written {
     line = first_line + index
-    for (c, is_escaped) in unescape("{text} ") {
+    for (c, is_escaped) in unescape("{typed.text} ") {
       if c.is_unsafe_to_print() {
         fail Problem { line, message: "there's a control character" }
       }
@@ -125,11 +125,11 @@ fn read_block(texts: [Text], first_line: Int, is_heading: Bool) -> Block {
       }
     }
 
-    // A hyphen that's followed by a `]` is part of the term, as in "[Cl-]".
-    if text.ends_with("]") { continue }
     if edit open is some(mark) {
-      if hyphens.break_at_end(mark.last.text, line) is some(one) { mark.last.breaks.push(one) }
-    } else if hyphens.break_at_end(block.text, line) is some(one) {
+      if hyphens.break_at_end(mark.last.text, typed, line) is some(one) {
+        mark.last.breaks.push(one)
+      }
+    } else if hyphens.break_at_end(block.text, typed, line) is some(one) {
       block.breaks.push(one)
     }
   }
@@ -149,19 +149,20 @@ fn heading_text(line: Str) -> Str? {
 }
 
 pub fn read(text: Str) -> List<Block> {
-  texts = lines.split(text)
+  written = lines.split(text)
+  texts = written.map(line => line.text)
   var blocks = List<Block>(), at = 0
   while at < texts.size {
     start = at
     at += 1
     if heading_text(texts[start]) is some(heading) {
-      blocks.push(read_block([heading], start + 1, is_heading: true))
+      blocks.push(read_block([Line { text: heading }], start + 1, is_heading: true))
     } else if not texts[start].is_empty() {
       while at < texts.size and not texts[at].is_empty() and heading_text(texts[at]) is none {
         at += 1
       }
 
-      blocks.push(read_block(texts[start..at], start + 1, is_heading: false))
+      blocks.push(read_block(written[start..at], start + 1, is_heading: false))
     }
   }
 

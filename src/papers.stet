@@ -70,10 +70,10 @@ fn read_paper(written: [Line]) -> Paper {
 pub fn read(text: Str) -> List<Entry> {
   var groups = List<List<Line>>()
   for index, typed in lines.split(text) {
-    if typed.is_empty() { continue }
+    if typed.text.is_empty() { continue }
 
     // What students type is printed in the report, so it mustn't be able to control a terminal.
-    line = Line { number: index + 1, text: printf.replace_control_chars(typed) }
+    line = Line { number: index + 1, text: printf.replace_control_chars(typed.text) }
     if groups.is_empty() or line.field("name") is not none { groups.push([]) }
     groups[groups.size - 1].push(line)
   }

@@ -351,7 +351,7 @@ pub fn Passage.read(text: Str) -> Passage {
   for index, block in blocks {
     if block.breaks.is_empty() { continue }
     terms = source.blanks.filter(blank => blank.paragraph == index).map(blank => blank.term)
-    hyphens.check_paragraph(block.text, source.paragraphs[index].words, block.breaks, terms)
+    hyphens.check_paragraph(block.text, block.breaks, terms)
   }
 
   source

@@ -115,7 +115,9 @@ fn refused_hyphen(text: Str) -> Int? {
 // Splits a phrase over two lines, anywhere after a letter. A hyphen takes the place of a space.
 fn split_anywhere(phrase: Str) -> Text {
   at = each(1..phrase.size)
-  "{phrase[..at].trim()}{each("-\n", "\u{2010}\n", "\u{2011}\n", "– \r\n  ")}{phrase[at..].trim()}"
+  ending =
+    each("-\n", "\u{2010}\n", "\u{2011}\n", "– \r\n  ", "\u{ad}\n", "\u{ad} \r\n", "-\u{ad}\n")
+  "{phrase[..at].trim()}{ending}{phrase[at..].trim()}"
 }
 
 test "a hyphen can't split any part of a mark" {
@@ -132,7 +134,8 @@ test "nor any form of a term that's marked in its paragraph" {
 
 test "brackets and accents beside the hyphen don't hide a split" {
   written = each("[water]-\nvapor", "water-\n[vapor]", "water-\n[ vapor ]", "ne\u{301}-\nvé")
-  expect refused_hyphen("[water vapor], [névé] or {written}") == 1
+  hyphen = each("-", "\u{ad}")
+  expect refused_hyphen("[water vapor], [névé] or {written.replace("-", hyphen)}") == 1
 }
 
 test "a hyphen that splits no term is accepted" {
@@ -152,6 +155,19 @@ test "a hyphen that splits no term is accepted" {
   )
 
   expect refused_hyphen(text) is none
+  expect refused_hyphen(text.replace("-\n", "\u{ad}\n")) is none
+}
+
+test "a soft hyphen that splits no term is dropped" {
+  text = each(
+    "[evapo\u{ad}ration] or rain\u{ad}\nfall",
+    "[water \u{ad}\nvapor] or [dew\u{ad}\n| fog]\u{ad}\nrises",
+    "[Na-]\u{ad}\nCl or [NaCl]\n\u{ad}\n# Salt\u{ad}",
+    "[evaporation] or eva\u{ad}\npora\u{ad}\ntion",
+    "[body of water] or body\u{ad}\nof\u{ad}\nwater",
+  )
+
+  expect Passage.read(text) == Passage.read(text.replace("\u{ad}", ""))
 }
 
 table Scrap  | text: Str {
@@ -189,5 +205,7 @@ test "a passage is refused at the first hyphen that splits a term, and only then
     }
   }
 
-  expect refused_hyphen("{text}[evaporation] [water vapor] [leaf | =leaves]") == expected
+  marked = "{text}[evaporation] [water vapor] [leaf | =leaves]"
+  expect refused_hyphen(marked) == expected
+  expect refused_hyphen(marked.replace("-\n", "\u{ad}\n")) == expected
 }
