@@ -189,3 +189,20 @@ test "any other hyphen at the end of a line is printed, with a space after it" w
       """
   })
 }
+
+test "score ignores stars, even ones that clash" with scenarios {
+  with_tool(() => {
+    write_file("p", "Air holds [*water vapor].\n\nRivers carry [*water] to the coast.\n")
+    write_file(
+      "a",
+      "Name: Ada\nCode: 1-K1HB\n1. water vapor\n\nName: Ben\nCode: 2-F189\n1. *water\n",
+    )
+    expect run_command("score p a") == CommandResult {
+      stdout: "Ada: 1/1\nBen: 0/1\n  1. \"*water\" isn't accepted (key: water)\n",
+    }
+
+    write_file("answers", sample_answers)
+    write_file("starred", water_cycle.replace("[", "[*"))
+    expect run_command("score starred answers") == run_command("score water answers")
+  })
+}

@@ -1,12 +1,13 @@
 // Reads the teacher's markup: `# Heading`, paragraphs, and marks like
-// `[term | =form | also | !wrong]`.
+// `[*term | =form | also | !wrong]`.
 import ./choices { Phrase }
 import ./hyphens { Break }
 import ./lines { Line, Problem }
 
 pub data Mark {
   line: Int,
-  start: Size,  // `start..end` is where the term is in its block's text.
+  star_line: Int?,  // Where its star is, if it has one.
+  start: Size,      // `start..end` is where the term is in its block's text.
   end: Size,
   term: Phrase,
   named_forms: List<Phrase>,
@@ -29,13 +30,16 @@ data Part { text: Text = "", is_wrong: Bool = false, breaks: List<Break> = [] }
 fn Part.named_form(self) -> Phrase? { Phrase.read(try @text.trim().strip_prefix("=")) }
 
 // A mark whose `]` hasn't been reached yet.
-data OpenMark { line: Int, parts: List<Part> = [], last: Part = Part {} }
+data OpenMark { line: Int, star_line: Int? = none, parts: List<Part> = [], last: Part = Part {} }
 
-fn OpenMark.add(edit self, c: Char, is_escaped: Bool) {
+fn OpenMark.add(edit self, c: Char, is_escaped: Bool, line: Int) {
   if c == '|' and not is_escaped {
     @parts.push(replace(edit @last, Part {}))
   } else if c == '!' and not is_escaped and @last.text.is_blank() {
     @last.is_wrong = true
+  } else if c == '*' and @parts.is_empty() and @star_line is none and @last.text.is_blank() {
+    @star_line = line
+    @last.text.clear()
   } else {
     @last.text.push_char(c)
   }
@@ -43,9 +47,15 @@ fn OpenMark.add(edit self, c: Char, is_escaped: Bool) {
 
 fn Block.close_mark(edit self, open: OpenMark) {
   line = open.line
-  parts = open.parts + [open.last]
+  var parts = open.parts + [open.last], star_line = open.star_line
   if parts[0].is_wrong {
     fail Problem { line, message: "a mark begins with its term, and not with a wrong choice" }
+  }
+
+  // A "*" with no term after it is the term.
+  if star_line is not none and Phrase.read(parts[0].text) is none {
+    parts[0].text.insert(0, "*")
+    star_line = none
   }
 
   var accepted = List<Phrase>(), named_forms = List<Phrase>(), wrong = List<Phrase>()
@@ -74,6 +84,7 @@ fn Block.close_mark(edit self, open: OpenMark) {
   @text.add(parts[0].text.trim())
   @marks.push(Mark {
     line,
+    star_line,
     start,
     end: @text.size,
     term,
@@ -119,7 +130,7 @@ fn read_block(written: [Line], first_line: Int, is_heading: Bool) -> Block {
         mark = open.take() else fail Problem { line, message: "there's a ] with no [ before it" }
         block.close_mark(mark)
       } else if edit open is some(mark) {
-        mark.add(c, is_escaped)
+        mark.add(c, is_escaped, line)
       } else {
         block.text.push_char(c)
       }

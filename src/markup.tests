@@ -49,6 +49,21 @@ test "an = before some words names a form, but only after a | and not in a wrong
   expect texts(mark.others) == ["=", "=", "e=f", "=g"] and texts(mark.wrong) == ["=h"]
 }
 
+test "a * that begins a mark is a star, whatever spaces are around it" {
+  (opening, line) = each(("*", 1), (" * ", 1), ("*\n", 1), ("\n*", 2))
+  block = read("See [{opening}fog | mist].")[0]
+  expect block.text == "See fog. " and block.marks[0].term.text == "fog"
+  expect block.marks[0].star_line == line
+}
+
+test "any other * is plain text" {
+  block = read(`* [*] [ * | star] [*.] [a*b | *c | !*d] ["*e"] [**] [* *f]`)[0]
+  expect block.text == `* * * *. a*b "*e" * *f `
+  expect texts(block.marks.map(mark => mark.term)) == ["*", "*", "*", "a*b", "*e", "*", "*f"]
+  expect block.marks.map(mark => mark.star_line) == [none, none, none, none, none, 1, 1]
+  expect texts(block.marks[3].others) == ["*c"] and texts(block.marks[3].wrong) == ["*d"]
+}
+
 test "a named form has as many words as its term" {
   expect problem("Plants need light.\nA [leaf |\n=green leaves] takes it in.")
     == `2: the form "green leaves" must have as many words as "leaf"`
@@ -67,7 +82,8 @@ test "each mistake is reported with its line" {
   expect problem("[rain\n[snow]") == "1: there's a [ with no ] to close it"
   expect problem("a\n\nrain]") == "3: there's a ] with no [ before it"
   expect problem(each("[]", "[rain|]", "[rain|!]", "[.]")) == "1: a mark has an empty part"
-  expect problem("[!rain]") == "1: a mark begins with its term, and not with a wrong choice"
+  expect problem(each("[!rain]", "[*!rain]", "[!*rain]"))
+    == "1: a mark begins with its term, and not with a wrong choice"
   expect problem("# The [rain]") == "1: a heading can't have a mark"
   expect problem("a\u{1b}[2J") == "1: there's a control character"
 }

@@ -39,8 +39,15 @@ pub spec fn is_sheet(chosen: [Size], blanks: [Blank]) -> Bool {
   }
 }
 
-// The blanks are in reading order. Sheet codes depend on that order.
-pub type Passage { pub readonly paragraphs: List<Paragraph>, pub readonly blanks: List<Blank> }
+// The keys of a term that every sheet has to ask for, and the line of its first star.
+pub data Star { term: List<Text>, line: Int }
+
+// Stars are kept apart from the blanks, which are all that codes and scores depend on.
+pub type Passage {
+  pub readonly paragraphs: List<Paragraph>,
+  pub readonly blanks: List<Blank>,  // In reading order. Sheet codes depend on that order.
+  pub readonly stars: List<Star>,    // In the order that they were typed.
+}
   // Each blank's term really is in its paragraph, and none of its appearances there is missed.
   claim every blank in @blanks { is_in_its_paragraph(blank, @paragraphs) }
 
@@ -49,6 +56,12 @@ pub type Passage { pub readonly paragraphs: List<Paragraph>, pub readonly blanks
     every b in @blanks {
       if a.term.keys == b.term.keys { a.choices == b.choices }
     }
+  }
+
+  // Each starred term is listed once, and has a blank.
+  claim @stars.all_distinct(star => star.term)
+  claim every star in @stars {
+    any blank in @blanks { blank.term.keys == star.term }
   }
 
 pub spec fn is_in_its_paragraph(blank: Blank, paragraphs: [Paragraph]) -> Bool {
@@ -345,6 +358,36 @@ fn blanks_for(
   })
 }
 
+// One star covers all of its term's marks, so any later ones add nothing.
+fn first_stars(marks: [PlacedMark]) -> List<Star> {
+  claim result.all_distinct(star => star.term)
+  claim every star in result {
+    any placed in marks {
+      placed.mark.term.keys == star.term and placed.mark.star_line == star.line
+    }
+  }
+
+  claim every placed in marks {
+    placed.mark.star_line is none or any star in result { star.term == placed.mark.term.keys }
+  }
+
+  var stars = List<Star>()
+  for placed in marks {
+    line = placed.mark.star_line else continue
+    term = placed.mark.term.keys
+    if not stars.any(star => star.term == term) { stars.push(Star { term, line }) }
+  }
+
+  stars
+}
+
+// Some mark of the term, anywhere in the passage, has a star.
+spec fn is_starred(term: [Text], blocks: [Block]) -> Bool {
+  any block in blocks {
+    any mark in block.marks { mark.term.keys == term and mark.star_line is not none }
+  }
+}
+
 pub fn Passage.read(text: Str) -> Passage {
   blocks = markup.read(text)
   source = Passage.of_blocks(blocks)
@@ -366,6 +409,13 @@ fn Passage.of_blocks(blocks: [Block]) -> Passage {
   claim if succeeds {
     every index, block in blocks {
       every mark in block.marks { has_blank(result.blanks, mark.term.keys, index) }
+    }
+  }
+
+  // The starred terms are just those that have a star in some mark.
+  claim if succeeds {
+    every term: List<Text> {
+      is_starred(term, blocks) == any star in result.stars { star.term == term }
     }
   }
 
@@ -395,5 +445,5 @@ fn Passage.of_blocks(blocks: [Block]) -> Passage {
   prove every placed in all_marks { has_blank(blanks, placed.mark.term.keys, placed.paragraph) }
   blanks.sort_by(blank => (blank.paragraph, blank.starts[0]))
   prove every placed in all_marks { has_blank(blanks, placed.mark.term.keys, placed.paragraph) }
-  Passage { paragraphs, blanks }
+  Passage { paragraphs, blanks, stars: first_stars(all_marks) }
 }
