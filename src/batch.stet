@@ -4,7 +4,7 @@ import ./bank
 import ./choices { Phrase }
 import ./pages
 import ./passage { Passage }
-import ./plan { Planner }
+import ./plan { Planner, StarsClash }
 import ./sheet { Sheet }
 import ./sheet_code
 
@@ -24,15 +24,25 @@ pub type Batch {
   claim @planner.blanks == @source.blanks
   claim 1 <= @blanks_per_sheet <= @planner.capacity()
 
-pub type Refusal = no_marks | too_many_blanks(capacity: Size)
+pub type Refusal =
+  | no_marks
+  | stars_clash(StarsClash)
+  | too_few_blanks(star_count: Size)
+  | too_many_blanks(capacity: Size)
+
+// The starred terms, and half of the others that fit. Only stars can go beyond the usual limit.
+fn default_blanks(star_count: Size, capacity: Size) -> Size {
+  max(star_count, min(star_count + (capacity - star_count).ceil_div(2), max_default_blanks))
+}
 
 pub fn Batch.new(source: Passage, seed: Int, blanks: Count?) -> Batch uses nothing {
   claim if succeeds and blanks is some(count) { result.blanks_per_sheet == count }
 
   if source.blanks.is_empty() { fail Refusal.no_marks }
-  planner = Planner(source, random.stream(seed, 0))
+  planner = Planner(source, random.stream(seed, 0)) catch e { fail Refusal.stars_clash(e) }
   capacity = planner.capacity()
-  wanted = blanks else min(capacity.ceil_div(2), max_default_blanks)
+  wanted = blanks else default_blanks(source.stars.size, capacity)
+  if wanted < source.stars.size { fail Refusal.too_few_blanks(source.stars.size) }
   if wanted > capacity { fail Refusal.too_many_blanks(capacity) }
   Batch { source, planner, bank_rng: random.stream(seed, 1), blanks_per_sheet: wanted }
 }

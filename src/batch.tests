@@ -83,7 +83,7 @@ fn expected_text(tokens: [Token], all_tokens: [Token], key: [Text], printed: Str
 }
 
 fn check_pages(source: Passage, paragraphs: [Tokens], made: Worksheet, blank_count: Int) {
-  key = made.key_page.lines().filter_map(line => line.cut_text(". ").1).map(term => copy term)
+  key = terms_on(made)
   expect key.size == blank_count
 
   sections = made.student_page.split_text("\n\n").list()
@@ -154,6 +154,41 @@ test "sheets of every size keep the rules" (paragraphs: Paragraphs, seed: Int) {
       check_pages(source, paragraphs, sheets.make_next(), blank_count)
     }
   }
+}
+
+fn terms_on(made: Worksheet) -> List<Text> {
+  made.key_page.lines().filter_map(line => line.cut_text(". ").1).map(term => copy term)
+}
+
+test "by default, a sheet has the starred terms and half of the others, up to 10" {
+  (stars, others, expected) = each(
+    (0, 5, 3),
+    (1, 0, 1),
+    (1, 1, 2),
+    (1, 2, 2),
+    (2, 3, 4),
+    (3, 13, 10),
+    (3, 30, 10),
+    (9, 4, 10),
+    (10, 4, 10),
+    (12, 4, 12),
+  )
+
+  text = List.filled_by(stars + others, at => "[{if at < stars { "*" } else { "" }}term{at + 10}].")
+  source = Passage.read(text.join(" "))
+  var sheets = Batch(source, 1, none)
+  expect terms_on(sheets.make_next()).size == expected
+}
+
+test "the first star to clash with an earlier one is blamed, even for one pair of blanks" {
+  (text, earlier, later, line) = each(
+    ("[water]\n[*water vapor]\n[\n*water]\n[*water]", "water vapor", "water", 4),
+    ("[*ice] [*rain]\n[*rain gauge]\n[*ice cap]", "rain", "rain gauge", 2),
+    ("[*sea ice]\n\n[*ice cap]\n\n[sea ice] cap, [ice cap]", "sea ice", "ice cap", 3),
+  )
+
+  source = Passage.read(text)
+  expect Batch(source, 1, none) fails :stars_clash(StarsClash { earlier, later, line })
 }
 
 // The key shows a term in a tidied spelling, which has to read back as the same answer.

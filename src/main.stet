@@ -15,9 +15,10 @@ type Command =
 
 data MakeOptions {
   sheets: Count = 3,  // how many worksheets to make
-  blanks: Count?,     // how many blanks each has (default: half of what fits, up to 10)
-  seed: Int = 1,      // any whole number; the same one gives the same sheets
-  only: Pages?,       // print just the sheets, or just the keys
+  // how many blanks each has (default: the starred terms, and half of the rest up to 10)
+  blanks: Count?,
+  seed: Int = 1,  // any whole number; the same one gives the same sheets
+  only: Pages?,   // print just the sheets, or just the keys
 }
 
 type Pages = sheets | keys
@@ -60,6 +61,12 @@ fn make(file: cli.File, options: MakeOptions) {
   var sheets = Batch(source, options.seed, options.blanks) catch e {
     fail Failure.bad_input(match e {
       :no_marks => "{file.text()} has no marks. Put brackets around a term, as in [evaporation]"
+      :stars_clash(pair) => {
+        message =
+          "\"{pair.earlier}\" and \"{pair.later}\" can't share a sheet. Star only one of them"
+        describe(Problem { line: pair.line, message }, file)
+      }
+      :too_few_blanks(star_count) => "a sheet needs a blank for each of the {star_count} starred terms. Ask for more, or star fewer"
       :too_many_blanks(capacity) => {
         room = capacity.with_noun("blank", "blanks")
         "found room for only {room} on a sheet. Ask for fewer, or mark more terms"

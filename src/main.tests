@@ -206,3 +206,74 @@ test "score ignores stars, even ones that clash" with scenarios {
     expect run_command("score starred answers") == run_command("score water answers")
   })
 }
+
+const three_terms = "The [*sun] is hot. The [ocean] is wide. [ * Fog] is damp.\n"
+
+test "a starred term is asked for though it's visible, and the star isn't printed" with scenarios {
+  with_tool(() => {
+    write_file("p", "# Clouds\n\nA [*cloud | !rainbow] is white.\n\nThe [sun] is hot.\n")
+    [sheet, key] = pages_of("make p --sheets 1 --blanks 1") else panic("a sheet has one key")
+    expect sheet == """
+      Sheet 1    Code: 1-P8GG
+
+      Name: ____________________________    Date: ______________
+
+      Fill in each blank from the word bank. You won't need every word.
+
+      Clouds
+      ------
+
+      A (1)______________ is white.
+
+      The sun is hot.
+
+      Word bank
+      ---------
+      * cloud    * rainbow
+
+      """
+
+    expect key == """
+      Key to sheet 1    Code: 1-P8GG
+
+        1. cloud
+           Still visible nearby: "Clouds" in a heading
+
+      """
+
+    write_file("p", three_terms)
+    expect pages_of("make p --sheets 1 --only keys")
+      == ["Key to sheet 1    Code: 7-3MFS\n\n  1. sun\n  2. ocean\n  3. fog\n"]
+
+    write_file(
+      "p",
+      "A [*cloud] forms.\n\nEach cloud is wet.\n\nThe [sun] sets.\n\nOne [cloud] is dark.\n",
+    )
+    expect pages_of("make p --sheets 1 --blanks 1 --only keys")
+      == ["Key to sheet 1    Code: 4-P8GG\n\n  1. cloud\n"]
+  })
+}
+
+test "stars that clash are refused first, then too few blanks, and then too many" with scenarios {
+  with_tool(() => {
+    write_file("clash", "Air holds [*water vapor].\n\nRivers carry [*water] to the coast.\n")
+    write_file("three", three_terms)
+    write_file("tight", "The [*water], [water vapor] and [water cycle].")
+    clash = `clash:3: "water vapor" and "water" can't share a sheet. Star only one of them`
+    (arguments, message) = each(
+      ("clash", clash),
+      ("clash --blanks 1", clash),
+      ("clash --blanks 9", clash),
+      (
+        "three --blanks 1",
+        "a sheet needs a blank for each of the 2 starred terms. Ask for more, or star fewer",
+      ),
+      (
+        "tight --blanks 2",
+        "found room for only 1 blank on a sheet. Ask for fewer, or mark more terms",
+      ),
+    )
+
+    expect run_command("make {arguments}") == refusal(1, message)
+  })
+}

@@ -73,6 +73,22 @@ pub spec fn is_in_its_paragraph(blank: Blank, paragraphs: [Paragraph]) -> Bool {
     }
 }
 
+// `chosen` has indexes in `blanks`, and one of them is for `term`.
+pub spec fn asks_for(chosen: [Size], term: [Text], blanks: [Blank]) -> Bool {
+  any index in chosen { index < blanks.size and blanks[index].term.keys == term }
+}
+
+// Returns the indexes of the term's blanks, in reading order.
+pub fn Passage.blanks_of(self, term: [Text]) -> List<Size> {
+  claim every index: Size {
+    result.has(index) == (index < @blanks.size and @blanks[index].term.keys == term)
+  }
+
+  List
+    .filled_by(@blanks.size, index => Size(index))
+    .filter(index => @blanks[index].term.keys == term)
+}
+
 // A mark, and the word at which its term starts.
 data PlacedMark { mark: Mark, paragraph: Size, start: Size }
 

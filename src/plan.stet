@@ -1,7 +1,7 @@
 // Chooses the blanks for each sheet.
 import random
 import ./clues
-import ./passage { Blank, Passage, fit_together, is_sheet }
+import ./passage { Blank, Passage, Star, fit_together, is_sheet }
 
 // Flaws decide first. A blank whose answer is visible is worse than one that shares a sentence.
 const shared_sentence_flaw = 1
@@ -20,9 +20,13 @@ data Candidate {
   position: Int,          // How many of the passage's words come before it.
   sentence: (Size, Int),  // Its paragraph, and its sentence there.
   flaws: Int,
+  star: Size?,  // Its term's index in the planner's stars.
   clashes: List<Size> = [],
   uses: Int = 0,
 }
+
+// This is worse than repeating a sheet, which any other flaw isn't.
+fn Candidate.gives_star_away(self) -> Bool { @star is not none and @flaws > 0 }
 
 fn clue_flaws(source: Passage, index: Size) -> Int {
   blank = source.blanks[index]
@@ -57,7 +61,7 @@ spec fn has_no_clash(is_taken: [Bool], candidates: [Candidate]) -> Bool {
   }
 }
 
-fn candidates_of(source: Passage) -> List<Candidate> {
+fn candidates_of(source: Passage, stars: [Star]) -> List<Candidate> {
   claim lists_clashes(result, source.blanks) and are_mutual(result)
 
   var candidates = List<Candidate>()
@@ -67,6 +71,7 @@ fn candidates_of(source: Passage) -> List<Candidate> {
       position: source.paragraphs[..blank.paragraph].sum(it => it.words.size) + earlier_words.size,
       sentence: (blank.paragraph, earlier_words.count(word => word.ends_sentence())),
       flaws: clue_flaws(source, index),
+      star: stars.find_where(star => star.term == blank.term.keys),
     })
 
     for earlier in 0..index {
@@ -92,23 +97,87 @@ fn candidates_of(source: Passage) -> List<Candidate> {
   candidates
 }
 
-// Marks a large set of blanks that don't clash, by taking those with the fewest clashes first. A
-// tangled passage might allow a larger one.
-fn fullest_sheet(candidates: [Candidate]) -> List<Bool> {
-  proved require are_mutual(candidates)
+// Returns the blanks that clash with any of `own`.
+fn clashing_with(candidates: [Candidate], own: [Size]) -> Set<Size> {
+  Set.of(own.flat_map(index => candidates[index].clashes))
+}
+
+// A starred term's blanks clash with those of no other starred term.
+spec fn has_no_star_clash(candidates: [Candidate]) -> Bool {
+  every candidate in candidates {
+    every other in candidate.clashes {
+      other < candidates.size
+        and (candidate.star is none
+          or candidates[other].star is none
+          or candidates[other].star == candidate.star)
+    }
+  }
+}
+
+// `line` is where the later term's first star is.
+pub data StarsClash { earlier: Text, later: Text, line: Int }
+
+// Refuses the first star whose term clashes with that of an earlier one.
+fn check_stars(source: Passage, candidates: [Candidate]) {
+  starred = source.stars.map(star => source.blanks_of(star.term))
+  for at, own in starred {
+    clashing = clashing_with(candidates, own)
+    for earlier in starred[..at] {
+      if earlier.any(index => clashing.has(index)) {
+        fail StarsClash {
+          earlier: source.blanks[earlier[0]].choices.answer.text,
+          later: source.blanks[own[0]].choices.answer.text,
+          line: source.stars[at].line,
+        }
+      }
+    }
+  }
+}
+
+// Adds to a set of blanks that don't clash, by taking first those that rule out the fewest others.
+// A tangled passage might allow more.
+fn filled_up(given: [Bool], candidates: [Candidate]) -> List<Bool> {
+  proved require are_mutual(candidates) and has_no_clash(given, candidates)
   claim has_no_clash(result, candidates)
+  claim every index, is_given in given { not is_given or result[index] }
   claim candidates.is_empty() or result.has(true)
 
-  var is_taken = List.filled(candidates.size, false)
-  for index in List.filled_by(candidates.size, i => i).sorted_by(i => candidates[i].clashes.size) {
+  fits = candidates.map(candidate => not candidate.clashes.any(other => given[other]))
+  rivals = candidates.map(candidate => candidate.clashes.count(other => fits[other]))
+  var is_taken = copy given
+  for index in List.filled_by(candidates.size, i => i).sorted_by(i => rivals[i]) {
     is_taken[index] = not candidates[index].clashes.any(other => is_taken[other])
   }
 
   is_taken
 }
 
+// Marks a large set of blanks that don't clash, with one for each starred term.
+fn fullest_sheet(candidates: [Candidate], star_count: Size) -> List<Bool> {
+  proved require are_mutual(candidates) and has_no_star_clash(candidates)
+  claim has_no_clash(result, candidates)
+  claim candidates.is_empty() or result.has(true)
+
+  var is_taken = List.filled(candidates.size, false)
+  without_stars = filled_up(is_taken, candidates)
+  for star in 0..star_count {
+    // A term's blanks can overlap different terms, so some leave more room than others.
+    own = List.filled_by(candidates.size, i => i).filter(i => candidates[i].star == star)
+    best = own.min_by(index => {
+      clashes = candidates[index].clashes
+      displaced = clashes.count(other => without_stars[other] and candidates[other].star != star)
+      (displaced, clashes.size, candidates[index].flaws)
+    })
+
+    is_taken[best else panic("a starred term has a blank")] = true
+  }
+
+  filled_up(is_taken, candidates)
+}
+
 pub type Planner {
   pub readonly blanks: ProofOnly<List<Blank>>,  // The passage's.
+  pub readonly stars: List<Star>,  // The passage's, in the order that their blanks are chosen.
   candidates: List<Candidate>,
   fullest: List<Bool>,
   word_count: Int,
@@ -119,14 +188,19 @@ pub type Planner {
   claim has_no_clash(@fullest, @candidates)
 
 pub fn Planner.new(source: Passage, take rng: random.Rng) -> Planner {
-  claim result.blanks == source.blanks
-  claim source.blanks.is_empty() or result.capacity() >= 1
+  claim if succeeds { result.blanks == source.blanks }
+  claim if succeeds { source.blanks.is_empty() or result.capacity() >= 1 }
 
-  candidates = candidates_of(source)
+  // Terms with a choice of paragraphs come last, so that they can keep away from the others.
+  var stars = source.stars
+  stars.sort_by_int(star => source.blanks_of(star.term).size)
+  candidates = candidates_of(source, stars)
+  check_stars(source, candidates)
   word_count = source.paragraphs.sum(paragraph => paragraph.words.size)
   Planner {
     blanks: proof_only(source.blanks),
-    fullest: fullest_sheet(candidates),
+    fullest: fullest_sheet(candidates, stars.size),
+    stars,
     candidates,
     word_count,
     rng,
@@ -136,7 +210,7 @@ pub fn Planner.new(source: Passage, take rng: random.Rng) -> Planner {
 // The most blanks that a sheet can be asked to have. It doesn't depend on the seed.
 pub fn Planner.capacity(self) -> Size { @fullest.count(is_taken => is_taken) }
 
-data Draft { chosen: List<Size> = [], flaws: Int = 0, cost: Int = 0 }
+data Draft { chosen: List<Size> = [], stars_given_away: Int = 0, flaws: Int = 0, cost: Int = 0 }
 
 fn Draft.with_blank(self, index: Size) -> List<Size> { (@chosen + [index]).sorted() }
 
@@ -147,8 +221,8 @@ fn Planner.flaws(self, offer: Offer) -> Int {
   @candidates[offer.index].flaws + if offer.shares_sentence { shared_sentence_flaw } else { 0 }
 }
 
-// Adds the best blank that's left, again and again, and picks the last one so as not to repeat an
-// earlier sheet. Returns none if the blanks run out.
+// Adds the best blank of each starred term, and then the best that's left, again and again. It
+// picks the last one so as not to repeat an earlier sheet. Returns none if the blanks run out.
 fn Planner.draft(edit self, count: Size, keeps_to_fullest: Bool) -> Draft? {
   claim @blanks == old @blanks and @fullest == old @fullest
   claim if keeps_to_fullest and count <= @capacity() { result is not none }
@@ -188,7 +262,15 @@ fn Planner.draft(edit self, count: Size, keeps_to_fullest: Bool) -> Draft? {
     is_last = draft.chosen.size == count - 1
     best = try offers.find_min_by(offer => {
       repeats = is_last and @earlier_sheets.has(draft.with_blank(offer.index))
-      (repeats, @flaws(offer), offer.cost + offer.crowding)
+      candidate = @candidates[offer.index]
+      is_out_of_turn = candidate.star != draft.chosen.size
+      (
+        is_out_of_turn,
+        candidate.gives_star_away(),
+        repeats,
+        @flaws(offer),
+        offer.cost + offer.crowding,
+      )
     })
 
     taken = offers.swap_remove(best)
@@ -197,6 +279,7 @@ fn Planner.draft(edit self, count: Size, keeps_to_fullest: Bool) -> Draft? {
     draft.cost += taken.cost + taken.crowding
 
     added = @candidates[taken.index]
+    if added.gives_star_away() { draft.stars_given_away += 1 }
     offers.retain(offer => not added.clashes.has(offer.index))
     even_spacing = @word_count.ceil_div(count)
     for edit offer in offers {
@@ -212,10 +295,11 @@ fn Planner.draft(edit self, count: Size, keeps_to_fullest: Bool) -> Draft? {
 }
 
 // Returns the next sheet's blanks, as indexes in the passage's, in reading order. It's the best of
-// several drafts, and repeats an earlier sheet only if they all do.
+// several drafts, and repeats an earlier sheet only if they all do, or give more starred terms
+// away.
 pub fn Planner.next_sheet(edit self, count: Size) -> List<Size> {
-  require count <= @capacity()
-  proved require count <= @capacity()
+  require @stars.size <= count <= @capacity()
+  proved require @stars.size <= count <= @capacity()
   claim @blanks == old @blanks and @capacity() == old @capacity()
   claim result.size == count and is_sheet(result, @blanks)
 
@@ -228,8 +312,9 @@ pub fn Planner.next_sheet(edit self, count: Size) -> List<Size> {
 
   // This shows that the panic below can't happen.
   prove drafts.size > 0
-  best = drafts.min_by(draft => (@earlier_sheets.has(draft.chosen), draft.flaws, draft.cost))
-    else panic("a draft from the fullest sheet never runs out")
+  best = drafts.min_by(
+    draft => (draft.stars_given_away, @earlier_sheets.has(draft.chosen), draft.flaws, draft.cost)
+  ) else panic("a draft from the fullest sheet never runs out")
   for index in best.chosen { @candidates[index].uses += 1 }
   @earlier_sheets.add(best.chosen)
   best.chosen

@@ -45,3 +45,62 @@ test "a full sheet is found though the most tempting blank rules it out" (seed: 
   expect Planner(Passage.read(text), random.new(seed)).capacity() == 3
   expect planned(text, 1, 3, seed) == [["water vapor", "water cycle", "water table"]]
 }
+
+test "a starred term is on every sheet, and the others take turns around it" (seed: Int) {
+  sheets = planned("[*Evaporation]: it evaporates. {six_terms}", 3, 3, seed)
+  expect sheets.all(sheet => sheet[0] == "evaporation")
+  expect Set.of(sheets).size == 3
+  expect Set.of(planned("[*sun]. {six_terms}", 6, 2, seed).map(sheet => sheet[1])).size == 6
+}
+
+// Returns the paragraph of each blank on each sheet.
+fn planned_paragraphs(text: Str, sheets: Size, count: Size, seed: Int) -> List<List<Size>> {
+  source = Passage.read(text)
+  var planner = Planner(source, random.new(seed))
+  List.filled_by(
+    sheets,
+    _ => planner.next_sheet(count).map(index => source.blanks[index].paragraph),
+  )
+}
+
+test "a starred term isn't given away just to make the sheets differ" (seed: Int) {
+  (first, last) = each(("*", ""), ("", "*"))
+  text = "A [{first}cloud].\n\nEach cloud.\n\nThe [sun].\n\nOne [{last}cloud]."
+  expect planned_paragraphs(text, 3, 1, seed) == [[3], [3], [3]]
+  expect planned_paragraphs(text, 3, 2, seed) == [[2, 3], [2, 3], [2, 3]]
+}
+
+test "but it is if that's the only way to find room" (seed: Int) {
+  text = "[*dew point] source, [point source]\n\nx\n\n[dew point]\n\ndew point"
+  expect planned_paragraphs(text, 2, 1, seed) == [[0], [0]]
+  expect planned_paragraphs(text, 2, 2, seed) == [[0, 2], [0, 2]]
+}
+
+test "a starred term's paragraphs take turns" (seed: Int) {
+  text = "[*fog]\n\nx\n\n[fog]\n\n[*ice]\n\n[fog]"
+  expect Set.of(planned_paragraphs(text, 3, 2, seed)).size == 3
+}
+
+test "blanks keep away from a starred one" (seed: Int) {
+  filler = "and so on ".repeat(30)
+  for sheet in planned("[ice]. [*fog]. [dew]. {filler} [snow]. [hail]. [mist].", 3, 2, seed) {
+    expect sheet[0] == "fog" and sheet[1] is "snow" | "hail" | "mist"
+  }
+
+  expect planned_paragraphs("[*fog] and [*ice].\n\nx\n\n[fog].", 1, 2, seed) == [[0, 2]]
+}
+
+fn room_in(text: Str) -> Size { Planner(Passage.read(text), random.new(1)).capacity() }
+
+test "room is counted beside the starred terms" {
+  expect room_in("[*water]. [water vapor]. [water cycle]. [ice].") == 2
+
+  // The terms that "ice" rules out don't count against "rain gauge" or "rain cloud".
+  ruled_out = "[ice cap | rain gauge | rain cloud]. [ice age | rain gauge | rain cloud]."
+  expect room_in("[*ice]. [gauge | cloud]. [rain gauge]. [rain cloud]. {ruled_out}") == 3
+}
+
+test "a starred term goes where it leaves room for a term that has only one blank" {
+  (a, b) = ("[*sea ice] cap, [ice cap]", "[sea ice] age, [ice age]")
+  expect room_in("{a}\n\n{b}\n\n{each("[ice cap]", "[ice age]")}") == 3
+}
