@@ -1,5 +1,7 @@
 // Checks the rules on printed pages, for generated passages. The checks here read only the pages
-// and this table, and use none of the program's own ways of matching words.
+// and this table, and use none of the program's own ways of matching words, except to say which
+// terms clash.
+import ./clues
 import ./papers { Answer, Paper }
 import ./score
 
@@ -152,6 +154,83 @@ test "sheets of every size keep the rules" (paragraphs: Paragraphs, seed: Int) {
 
     for _ in 0..2 {
       check_pages(source, paragraphs, sheets.make_next(), blank_count)
+    }
+  }
+}
+
+// `pattern` says which of the first few marks get a star. Returns the passage, and each starred
+// term with the line of its first star, in that order.
+fn with_stars(paragraphs: [Tokens], pattern: [Bool; 5]) -> (Text, Map<Text, Int>) {
+  var text = "", stars = Map<Text, Int>(), marks = 0
+  for index, tokens in paragraphs {
+    for token in tokens {
+      is_mark = token.markup.starts_with("[")
+      if is_mark and pattern.get(marks) == true {
+        _ = stars.get_or_insert(token.plain, 2 * index + 1)
+        text.add("[*{token.markup[1..]} ")
+      } else {
+        text.add("{token.markup} ")
+      }
+
+      if is_mark { marks += 1 }
+    }
+
+    text.add("\n\n")
+  }
+
+  (text, stars)
+}
+
+fn blanks_named(source: Passage, term: Str) -> List<passage.Blank> {
+  source.blanks.filter(blank => blank.choices.answer.text == term)
+}
+
+// The ticket defines this by the rule for two blanks, which clues.tests checks.
+fn terms_clash(source: Passage, a: Str, b: Str) -> Bool {
+  a != b and blanks_named(source, a).any(one => {
+    blanks_named(source, b).any(other => clues.clash(one, other))
+  })
+}
+
+fn first_clash(source: Passage, stars: Map<Text, Int>) -> StarsClash? {
+  terms = stars.keys()
+  for at, later in terms {
+    if terms[..at].first_where(term => terms_clash(source, term, later)) is some(earlier) {
+      return StarsClash { earlier, later, line: stars[later] }
+    }
+  }
+
+  none
+}
+
+test "sheets keep the rules around starred terms, or are refused for the right reason" (
+  paragraphs: Paragraphs,
+  pattern: [Bool; 5],
+  seed: Int,
+) {
+  set_time_limit(120s)
+  (text, stars) = with_stars(paragraphs, pattern)
+  if stars.size == 0 { return }
+  source = Passage.read(text)
+  if first_clash(source, stars) is some(pair) {
+    expect Batch(source, seed, 1) fails :stars_clash(pair)
+    return
+  }
+
+  for count in 1..stars.size {
+    expect Batch(source, seed, count) fails :too_few_blanks(stars.size)
+  }
+
+  for count in stars.size..=Token.all.size {
+    var sheets = Batch(source, seed, count) catch e {
+      expect e == :too_many_blanks(count - 1) and count > stars.size
+      return
+    }
+
+    for _ in 0..2 {
+      made = sheets.make_next()
+      check_pages(source, paragraphs, made, count)
+      expect stars.keys().all(term => terms_on(made).has(term))
     }
   }
 }
