@@ -47,8 +47,17 @@ pub fn Batch.new(source: Passage, seed: Int, blanks: Count?) -> Batch uses nothi
   Batch { source, planner, bank_rng: random.stream(seed, 1), blanks_per_sheet: wanted }
 }
 
-// `repeats` is the number of an earlier sheet that has the same blanks.
-pub data Worksheet { number: Int, code: Text, student_page: Text, key_page: Text, repeats: Int? }
+// Returns the blanks that can't share a sheet with some of `own`.
+pub fn Batch.clashing_with(self, own: [Size]) -> Set<Size> { @planner.clashing_with(own) }
+
+pub data Worksheet {
+  number: Int,
+  blanks: List<Size>,  // Indexes in the passage's.
+  code: Text,
+  student_page: Text,
+  key_page: Text,
+  repeats: Int?,  // The number of an earlier sheet that has the same blanks.
+}
 
 fn label_for(number: Int, code: Str) -> Text {
   claim result.ends_with("Code: {code}")
@@ -85,6 +94,7 @@ pub fn Batch.make_next(edit self) -> Worksheet uses nothing {
   first = @first_with_code.get_or_insert(code, @made)
   Worksheet {
     number: @made,
+    blanks: chosen,
     code,
     student_page: pages.student_page(@source, cut, bank.for_key(cut.key, edit @bank_rng), label),
     key_page: pages.key_page(@source, cut, label),

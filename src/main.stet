@@ -2,29 +2,34 @@
 import cli
 import io
 import system
-import ./batch { Batch, Count }
+import ./batch { Batch, Count, Worksheet }
 import ./lines { Problem }
 import ./papers { Entry }
 import ./passage { Passage }
 import ./score
+import ./terms
 
 // Makes fill-in-the-blank worksheets from a passage with marks like [term | also right | !wrong].
 type Command =
-  | make(passage: cli.File, MakeOptions)         // print worksheets, and then their keys
-  | score(passage: cli.File, answers: cli.File)  // score a file of typed answers
+  | make(passage: cli.File, BatchOptions, PageOptions)  // print worksheets, and then their keys
+  | terms(passage: cli.File, BatchOptions)              // list the sheets that ask for each term
+  | score(passage: cli.File, answers: cli.File)         // score a file of typed answers
 
-data MakeOptions {
+data BatchOptions {
   sheets: Count = 3,  // how many worksheets to make
-  // how many blanks each has (default: the starred terms, and half of the rest up to 10)
-  blanks: Count?,
-  seed: Int = 1,  // any whole number; the same one gives the same sheets
-  only: Pages?,   // print just the sheets, or just the keys
+  blanks: Count?,     // how many blanks each has (default: starred terms + half the rest, up to 10)
+  seed: Int = 1,      // any whole number; the same one gives the same sheets
+}
+
+data PageOptions {
+  only: Pages?,  // print just the sheets, or just the keys
 }
 
 type Pages = sheets | keys
 
 Command is cli.Cli
-MakeOptions is cli.Cli { only as "--only" }
+BatchOptions is cli.Cli
+PageOptions is cli.Cli { only as "--only" }
 
 // The ways that a run can fail. Each one holds the message for the user.
 type Failure = bad_input(Text) | read_failed(Text) | write_failed(Text)
@@ -56,9 +61,9 @@ fn print(text: Str) {
   }
 }
 
-fn make(file: cli.File, options: MakeOptions) {
-  source = read_passage(file)
-  var sheets = Batch(source, options.seed, options.blanks) catch e {
+// `make` and `terms` both get their sheets from these two, so they refuse and warn alike.
+fn start_batch(source: Passage, file: cli.File, options: BatchOptions) -> Batch {
+  Batch(source, options.seed, options.blanks) catch e {
     fail Failure.bad_input(match e {
       :no_marks => "{file.text()} has no marks. Put brackets around a term, as in [evaporation]"
       :stars_clash(pair) => {
@@ -73,19 +78,36 @@ fn make(file: cli.File, options: MakeOptions) {
       }
     })
   }
+}
 
+fn next_sheet(edit sheets: Batch) -> Worksheet {
+  made = sheets.make_next()
+  if made.repeats is some(earlier) {
+    warn("sheet {made.number} has the same blanks as sheet {earlier}")
+  }
+
+  made
+}
+
+fn make(file: cli.File, options: BatchOptions, only: Pages?) {
+  source = read_passage(file)
+  var sheets = start_batch(source, file, options)
   var keys = List<Text>(), is_first = true
   for _ in 0..options.sheets {
-    made = sheets.make_next()
-    if made.repeats is some(earlier) {
-      warn("sheet {made.number} has the same blanks as sheet {earlier}")
-    }
-
-    if options.only != :keys { print_page(made.student_page, edit is_first) }
-    if options.only != :sheets { keys.push(made.key_page) }
+    made = next_sheet(edit sheets)
+    if only != :keys { print_page(made.student_page, edit is_first) }
+    if only != :sheets { keys.push(made.key_page) }
   }
 
   for key in keys { print_page(key, edit is_first) }
+}
+
+fn list_terms(file: cli.File, options: BatchOptions) {
+  source = read_passage(file)
+  var sheets = start_batch(source, file, options)
+  var chosen = List<List<Size>>()
+  for _ in 0..options.sheets { chosen.push(next_sheet(edit sheets).blanks) }
+  print(terms.report(source, sheets, chosen))
 }
 
 fn report_for(source: Passage, entry: Entry) -> Text {
@@ -121,7 +143,8 @@ fn score_papers(passage_file: cli.File, answers_file: cli.File) {
 
 fn run(command: Command) {
   match command {
-    :make(file, options) => make(file, options)
+    :make(file, options, pages) => make(file, options, pages.only)
+    :terms(file, options) => list_terms(file, options)
     :score(passage_file, answers_file) => score_papers(passage_file, answers_file)
   }
 }

@@ -274,6 +274,73 @@ test "stars that clash are refused first, then too few blanks, and then too many
       ),
     )
 
-    expect run_command("make {arguments}") == refusal(1, message)
+    expect run_command("{each("make", "terms")} {arguments}") == refusal(1, message)
+  })
+}
+
+test "terms says where each term went, and what may keep it off a sheet" with scenarios {
+  with_tool(() => {
+    write_file(
+      "p",
+      """
+        Air holds [*water vapor]. This change is [condensation]. It condenses on [dust].
+
+        Rivers carry [water] to the coast.
+        """,
+    )
+    expect run_command("terms p --sheets 2 --blanks 2") == CommandResult {
+      stdout: """
+        *water vapor: sheets 1, 2
+          Clashes with: water
+        condensation: sheet 2
+          Visible nearby: "condenses" in paragraph 1
+        dust: sheet 1
+        water: no sheet
+          Clashes with: water vapor
+          Visible nearby: "water" in paragraph 1
+
+        """,
+    }
+
+    expect run_command("terms p --only keys").exit_code == 2
+  })
+}
+
+fn keys_with(term: Str, keys: [Text]) -> Text {
+  numbers = List
+    .filled_by(keys.size, at => at + 1)
+    .filter(number => keys[number - 1].contains(". {term}\n"))
+    .map(number => "{number}")
+  match numbers.size {
+    0 => "no sheet"
+    1 => "sheet {numbers[0]}"
+    else => "sheets {numbers.join(", ")}"
+  }
+}
+
+test "terms names the sheets that make asks for each term on, and refuses and warns alike"
+    with scenarios {
+  with_tool(() => {
+    write_file("starred", water_cycle.replace("[cond", "[*cond") + "\nSo [*fog] is a [cloud].\n")
+    write_file("plain", "Ice.")
+    write_file("open", "[Ice.")
+    file = each("water", "starred", "tiny", "plain", "open", "missing")
+    options =
+      each("", " --seed -7 --sheets 5", " --blanks 2", " --blanks 17 --sheets 4", " --blanks 99")
+    (made, listed) =
+      (run_command("make {file}{options} --only keys"), run_command("terms {file}{options}"))
+    expect listed.exit_code == made.exit_code and listed.stderr == made.stderr
+    expect listed.stdout.is_empty() == made.stdout.is_empty()
+
+    keys = made.stdout.split_text("\n\u{c}").map(page => copy page)
+    var named = 0
+    for line in listed.stdout.lines() {
+      if line.starts_with(" ") { continue }
+      (term, where_it_went) = line.trim_prefix("*").cut_text(": ")
+      expect where_it_went == keys_with(term, keys)
+      named += made.stdout.count(". {term}\n")
+    }
+
+    expect named == made.stdout.count(". ")
   })
 }

@@ -92,14 +92,22 @@ pub fn student_page(source: Passage, cut: Sheet, bank: [Phrase], label: Str) -> 
   "Sheet {label}\n\n{top_of_sheet(cut, bank)}\n\n{paragraphs}\n\n{bank_section(bank)}\n"
 }
 
-// Returns none if another of the sheet's blanks hides the clue.
-fn describe_clue(source: Passage, cut: Sheet, clue: Clue) -> Text? {
-  if cut.pieces[clue.paragraph][clue.start..clue.end].any(piece => piece is :gap(_)) { return none }
+// Says whether another of the sheet's blanks hides the clue.
+fn is_hidden(clue: Clue, cut: Sheet) -> Bool {
+  cut.pieces[clue.paragraph][clue.start..clue.end].any(piece => piece is :gap(_))
+}
+
+fn describe_clue(source: Passage, clue: Clue) -> Text {
   paragraph = source.paragraphs[clue.paragraph]
   seen = words.join(paragraph.words[clue.start..clue.end])
   if paragraph.is_heading { return "\"{seen}\" in a heading" }
   number = source.paragraphs[..clue.paragraph].count(earlier => not earlier.is_heading) + 1
   "\"{seen}\" in paragraph {number}"
+}
+
+// Clues that read the same are listed once.
+pub fn clue_list(source: Passage, found: [Clue]) -> Text {
+  Set.of(found.map(clue => describe_clue(source, clue))).keys().join("; ")
 }
 
 fn key_note(note: Str) -> Text { wrap(note, indent: 5).map(line => "     {line}\n").join("") }
@@ -109,9 +117,9 @@ fn key_notes(source: Passage, cut: Sheet, blank: Blank) -> Text {
   others = blank.choices.others.map(other => other.text)
   if not others.is_empty() { notes.add(key_note("Also accept: {others.join("; ")}")) }
 
-  visible = Set.of(clues.find(source, blank).filter_map(clue => describe_clue(source, cut, clue)))
-  if visible.size > 0 {
-    notes.add(key_note("Still visible nearby: {visible.keys().join("; ")}"))
+  visible = clues.find(source, blank).filter(clue => not is_hidden(clue, cut))
+  if not visible.is_empty() {
+    notes.add(key_note("Still visible nearby: {clue_list(source, visible)}"))
   }
 
   notes

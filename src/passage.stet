@@ -89,6 +89,16 @@ pub fn Passage.blanks_of(self, term: [Text]) -> List<Size> {
     .filter(index => @blanks[index].term.keys == term)
 }
 
+// Returns the indexes of the blanks, in an order that wording doesn't affect.
+pub fn Passage.in_order_of_marks(self) -> List<Size> {
+  List
+    .filled_by(@blanks.size, index => Size(index))
+    .sorted_by(index => (@blanks[index].paragraph, @blanks[index].marked_at))
+}
+
+// Returns a blank's term as the bank spells it.
+pub fn Passage.spelling(self, blank: Size) -> Str { @blanks[blank].choices.answer.text }
+
 // A mark, and the word at which its term starts.
 data PlacedMark { mark: Mark, paragraph: Size, start: Size }
 

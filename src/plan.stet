@@ -125,8 +125,8 @@ fn check_stars(source: Passage, candidates: [Candidate]) {
     for earlier in starred[..at] {
       if earlier.any(index => clashing.has(index)) {
         fail StarsClash {
-          earlier: source.blanks[earlier[0]].choices.answer.text,
-          later: source.blanks[own[0]].choices.answer.text,
+          earlier: source.spelling(earlier[0]),
+          later: source.spelling(own[0]),
           line: source.stars[at].line,
         }
       }
@@ -209,6 +209,8 @@ pub fn Planner.new(source: Passage, take rng: random.Rng) -> Planner {
 
 // The most blanks that a sheet can be asked to have. It doesn't depend on the seed.
 pub fn Planner.capacity(self) -> Size { @fullest.count(is_taken => is_taken) }
+
+pub fn Planner.clashing_with(self, own: [Size]) -> Set<Size> { clashing_with(@candidates, own) }
 
 data Draft { chosen: List<Size> = [], stars_given_away: Int = 0, flaws: Int = 0, cost: Int = 0 }
 

@@ -131,13 +131,6 @@ fn digits_of(typed: Str) -> List<Digit>? {
   digits
 }
 
-// Returns the indexes of the passage's blanks, in an order that wording doesn't affect.
-fn in_order_of_marks(source: Passage) -> List<Size> {
-  List
-    .filled_by(source.blanks.size, index => Size(index))
-    .sorted_by(index => (source.blanks[index].paragraph, source.blanks[index].marked_at))
-}
-
 fn blanks_with(source: Passage, bits: [Digit], check: [Digit]) -> List<Size>? {
   claim if result is some(found) {
     every index in found { index < source.blanks.size } and checksum(source, found) == check
@@ -147,7 +140,7 @@ fn blanks_with(source: Passage, bits: [Digit], check: [Digit]) -> List<Size>? {
   if chosen.is_empty() or chosen.any(index => index >= source.blanks.size) { return none }
   if check == checksum(source, chosen) { return chosen }
 
-  by_mark = in_order_of_marks(source)
+  by_mark = source.in_order_of_marks()
   before_rewording = chosen.map(index => by_mark[index])
   if check == checksum(source, before_rewording) { before_rewording } else { none }
 }
