@@ -223,6 +223,12 @@ fn Planner.flaws(self, offer: Offer) -> Int {
   @candidates[offer.index].flaws + if offer.shares_sentence { shared_sentence_flaw } else { 0 }
 }
 
+// The offer with the lowest rank is the best one to add to the draft.
+inline fn Planner.rank(self, offer: Offer, draft: Draft, is_last: Bool) -> (Bool, Int, Int) {
+  repeats = is_last and @earlier_sheets.has(draft.with_blank(offer.index))
+  (repeats, @flaws(offer), offer.cost + offer.crowding)
+}
+
 // Adds the best blank of each starred term, and then the best that's left, again and again. It
 // picks the last one so as not to repeat an earlier sheet. Returns none if the blanks run out.
 fn Planner.draft(edit self, count: Size, keeps_to_fullest: Bool) -> Draft? {
@@ -262,18 +268,15 @@ fn Planner.draft(edit self, count: Size, keeps_to_fullest: Bool) -> Draft? {
     }
 
     is_last = draft.chosen.size == count - 1
-    best = try offers.find_min_by(offer => {
-      repeats = is_last and @earlier_sheets.has(draft.with_blank(offer.index))
-      candidate = @candidates[offer.index]
-      is_out_of_turn = candidate.star != draft.chosen.size
-      (
-        is_out_of_turn,
-        candidate.gives_star_away(),
-        repeats,
-        @flaws(offer),
-        offer.cost + offer.crowding,
-      )
-    })
+    star = draft.chosen.size
+    best = try if star < @stars.size {
+      offers.find_min_by(offer => {
+        candidate = @candidates[offer.index]
+        (candidate.star != star, candidate.gives_star_away(), @rank(offer, draft, is_last))
+      })
+    } else {
+      offers.find_min_by(offer => @rank(offer, draft, is_last))
+    }
 
     taken = offers.swap_remove(best)
     draft.chosen.push(taken.index)
