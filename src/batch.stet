@@ -23,6 +23,8 @@ pub type Batch {
 }
   claim @planner.blanks == @source.blanks
   claim 1 <= @blanks_per_sheet <= @planner.capacity()
+  claim @planner.stars.size <= @blanks_per_sheet
+  claim every star in @source.stars { @planner.stars.has(star) }
 
 pub type Refusal =
   | no_marks
@@ -69,9 +71,13 @@ fn label_for(number: Int, code: Str) -> Text {
 pub fn Batch.make_next(edit self) -> Worksheet uses nothing {
   claim @blanks_per_sheet == old @blanks_per_sheet and identical(@source, old @source)
 
+  // Every sheet has a blank for each starred term.
+  claim every star in @source.stars { passage.asks_for(result.blanks, star.term, @source.blanks) }
+
   // Both pages show the sheet that scoring finds from the code which is printed on them.
   claim if sheet_code.read(@source, result.code) returns found {
     found is some(indexes)
+      and indexes == result.blanks
       and indexes.size == @blanks_per_sheet
       and result.key_page
         == pages.key_page(@source, Sheet(@source, indexes), label_for(result.number, result.code))

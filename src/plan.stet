@@ -1,7 +1,7 @@
 // Chooses the blanks for each sheet.
 import random
 import ./clues
-import ./passage { Blank, Passage, Star, fit_together, is_sheet }
+import ./passage { Blank, Passage, Star, asks_for, fit_together, is_sheet }
 
 // Flaws decide first. A blank whose answer is visible is worse than one that shares a sentence.
 const shared_sentence_flaw = 1
@@ -61,8 +61,24 @@ spec fn has_no_clash(is_taken: [Bool], candidates: [Candidate]) -> Bool {
   }
 }
 
+// A blank's star is the one for its term, if there is one.
+spec fn has_own_stars(candidates: [Candidate], blanks: [Blank], stars: [Star]) -> Bool {
+  candidates.size <= blanks.size and every i, candidate in candidates {
+    match candidate.star {
+      some(at) => at < stars.size and stars[at].term == blanks[i].term.keys
+      none => every star in stars { star.term != blanks[i].term.keys }
+    }
+  }
+}
+
+// One of the blanks that are taken is for the star.
+spec fn has_star(is_taken: [Bool], candidates: [Candidate], star: Int) -> Bool {
+  any i, candidate in candidates { i < is_taken.size and is_taken[i] and candidate.star == star }
+}
+
 fn candidates_of(source: Passage, stars: [Star]) -> List<Candidate> {
   claim lists_clashes(result, source.blanks) and are_mutual(result)
+  claim has_own_stars(result, source.blanks, stars)
 
   var candidates = List<Candidate>()
   for index, blank in source.blanks {
@@ -99,6 +115,10 @@ fn candidates_of(source: Passage, stars: [Star]) -> List<Candidate> {
 
 // Returns the blanks that clash with any of `own`.
 fn clashing_with(candidates: [Candidate], own: [Size]) -> Set<Size> {
+  claim every other: Size {
+    result.has(other) == any index in own { candidates[index].clashes.has(other) }
+  }
+
   Set.of(own.flat_map(index => candidates[index].clashes))
 }
 
@@ -114,13 +134,37 @@ spec fn has_no_star_clash(candidates: [Candidate]) -> Bool {
   }
 }
 
+// No blank of one term clashes with a blank of the other.
+spec fn are_apart(a: Star, b: Star, candidates: [Candidate], blanks: [Blank]) -> Bool {
+  every i in 0..min(candidates.size, blanks.size) {
+    every j in 0..blanks.size {
+      if blanks[i].term.keys == a.term and blanks[j].term.keys == b.term {
+        not candidates[i].clashes.has(j)
+      }
+    }
+  }
+}
+
 // `line` is where the later term's first star is.
 pub data StarsClash { earlier: Text, later: Text, line: Int }
 
 // Refuses the first star whose term clashes with that of an earlier one.
 fn check_stars(source: Passage, candidates: [Candidate]) {
+  proved require are_mutual(candidates) and candidates.size == source.blanks.size
+  claim if succeeds {
+    every a in source.stars {
+      every b in source.stars { a == b or are_apart(a, b, candidates, source.blanks) }
+    }
+  }
+
   starred = source.stars.map(star => source.blanks_of(star.term))
   for at, own in starred {
+    invariant every i in 0..at {
+      every j in 0..i {
+        are_apart(source.stars[i], source.stars[j], candidates, source.blanks)
+      }
+    }
+
     clashing = clashing_with(candidates, own)
     for earlier in starred[..at] {
       if earlier.any(index => clashing.has(index)) {
@@ -156,11 +200,20 @@ fn filled_up(given: [Bool], candidates: [Candidate]) -> List<Bool> {
 fn fullest_sheet(candidates: [Candidate], star_count: Size) -> List<Bool> {
   proved require are_mutual(candidates) and has_no_star_clash(candidates)
   claim has_no_clash(result, candidates)
+  claim every star in 0..star_count { has_star(result, candidates, star) }
   claim candidates.is_empty() or result.has(true)
 
   var is_taken = List.filled(candidates.size, false)
   without_stars = filled_up(is_taken, candidates)
   for star in 0..star_count {
+    invariant is_taken.size == candidates.size
+    invariant every i, candidate in candidates {
+      not is_taken[i] or (candidate.star is some(own) and own < star)
+    }
+
+    invariant has_no_clash(is_taken, candidates)
+    invariant every done in 0..star { has_star(is_taken, candidates, done) }
+
     // A term's blanks can overlap different terms, so some leave more room than others.
     own = List.filled_by(candidates.size, i => i).filter(i => candidates[i].star == star)
     best = own.min_by(index => {
@@ -186,9 +239,14 @@ pub type Planner {
 }
   claim lists_clashes(@candidates, @blanks)
   claim has_no_clash(@fullest, @candidates)
+  claim has_own_stars(@candidates, @blanks, @stars) and has_no_star_clash(@candidates)
+  claim every star in 0..@stars.size { has_star(@fullest, @candidates, star) }
 
 pub fn Planner.new(source: Passage, take rng: random.Rng) -> Planner {
-  claim if succeeds { result.blanks == source.blanks }
+  claim if succeeds {
+    result.blanks == source.blanks and is_permutation(result.stars, source.stars)
+  }
+
   claim if succeeds { source.blanks.is_empty() or result.capacity() >= 1 }
 
   // Terms with a choice of paragraphs come last, so that they can keep away from the others.
@@ -232,13 +290,21 @@ inline fn Planner.rank(self, offer: Offer, draft: Draft, is_last: Bool) -> (Bool
 // Adds the best blank of each starred term, and then the best that's left, again and again. It
 // picks the last one so as not to repeat an earlier sheet. Returns none if the blanks run out.
 fn Planner.draft(edit self, count: Size, keeps_to_fullest: Bool) -> Draft? {
-  claim @blanks == old @blanks and @fullest == old @fullest
+  proved require @stars.size <= count
+  claim @blanks == old @blanks and @stars == old @stars and @fullest == old @fullest
   claim if keeps_to_fullest and count <= @capacity() { result is not none }
   claim if result is some(made) { made.chosen.size == count and is_sheet(made.chosen, @blanks) }
+  claim if result is some(made) {
+    every star in @stars { asks_for(made.chosen, star.term, @blanks) }
+  }
 
   var offers = List<Offer>(), draft = Draft {}
   for index, candidate in @candidates {
     invariant every offer in offers { offer.index < index }
+    invariant every i in 0..index {
+      not @fullest[i] or any offer in offers { offer.index == i }
+    }
+
     invariant if keeps_to_fullest {
       offers.size == @fullest[..index].count(is_taken => is_taken)
         and every offer in offers { @fullest[offer.index] }
@@ -265,6 +331,15 @@ fn Planner.draft(edit self, count: Size, keeps_to_fullest: Bool) -> Draft? {
       every index in draft.chosen {
         offer.index != index and fit_together(@blanks[index], @blanks[offer.index])
       }
+    }
+
+    // The starred terms are placed in order, and each of the rest still has a blank on offer.
+    invariant every done in 0..min(draft.chosen.size, @stars.size) {
+      @candidates[draft.chosen[done]].star == done
+    }
+
+    invariant every later in draft.chosen.size..@stars.size {
+      any offer in offers { @candidates[offer.index].star == later }
     }
 
     is_last = draft.chosen.size == count - 1
@@ -305,8 +380,9 @@ fn Planner.draft(edit self, count: Size, keeps_to_fullest: Bool) -> Draft? {
 pub fn Planner.next_sheet(edit self, count: Size) -> List<Size> {
   require @stars.size <= count <= @capacity()
   proved require @stars.size <= count <= @capacity()
-  claim @blanks == old @blanks and @capacity() == old @capacity()
+  claim @blanks == old @blanks and @stars == old @stars and @capacity() == old @capacity()
   claim result.size == count and is_sheet(result, @blanks)
+  claim every star in @stars { asks_for(result, star.term, @blanks) }
 
   // An early choice can rule out too many others, so one draft keeps to blanks that are known to
   // fit.
