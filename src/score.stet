@@ -87,6 +87,15 @@ pub proof fn same_terms_same_points(source: Passage, paper: Paper, a: [Size], b:
   claim points_for(paper, a, source) == points_for(paper, b, source)
 }
 
+// Passages that differ only in their stars find the same key for a paper, and give it the same
+// points.
+pub proof fn stars_change_no_points(a: Passage, b: Passage, paper: Paper, key: [Size]) {
+  require a.blanks == b.blanks
+
+  claim sheet_code.read(a, paper.code) == sheet_code.read(b, paper.code)
+  claim points_for(paper, key, a) == points_for(paper, key, b)
+}
+
 // Returns the student's score, and a line for each blank that they missed.
 pub fn report(source: Passage, paper: Paper) -> Text {
   claim succeeds
