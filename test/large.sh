@@ -1,5 +1,5 @@
 #!/bin/sh
-# Runs a whole textbook chapter through both commands: 400 paragraphs, 32,000 words and 2,000 marks.
+# Runs a whole textbook chapter through each command: 400 paragraphs, 32,000 words and 2,000 marks.
 set -eu
 
 awk 'BEGIN {
@@ -38,3 +38,16 @@ code=0
 [ "$code" = 1 ]
 [ ! -s out ]
 grep -q '^worksheets: pasted:4001: the hyphen' err
+
+# The first chapter with 200 of its terms starred. Each key has all of them, and terms names just
+# the sheets whose keys have each term.
+sed 's/\[\(term...0\)/[*\1/' passage > starred
+"$PROGRAM" make starred --sheets 10 --blanks 300 --only keys > out
+[ "$(grep -c '\. term...0$' out)" = 2000 ]
+
+"$PROGRAM" terms starred --sheets 10 --blanks 300 > terms
+[ "$(grep -c '^\*\{0,1\}term' terms)" = 2000 ]
+awk '/Key to sheet/ { sheet = $(NF - 2) } /^ *[0-9]+\. term/ { print $2, sheet }' out | sort > asked
+tr -d '*:,' < terms | awk '$2 ~ /^sheet/ { for (i = 3; i <= NF; i++) print $1, $i }' | sort > named
+[ "$(grep -c . asked)" = 3000 ]
+cmp asked named
