@@ -6,6 +6,7 @@ word bank and a key, and scores students' typed answers.
     stet build -o tmp/worksheets
     tmp/worksheets make examples/water-cycle.txt
     tmp/worksheets make examples/water-cycle.txt --seed 7 --sheets 4 --blanks 6 --only keys
+    tmp/worksheets terms examples/water-cycle.txt
     tmp/worksheets score examples/water-cycle.txt examples/answers.txt
 
 ## Marking a passage
@@ -26,8 +27,8 @@ name several, each with as many words as the term. All of the term's blanks hide
 but no plural or singular is guessed from one. A lone `=` is an ordinary answer.
 
 A term can't be split by a hyphen at the end of a line, as "evapo-" and "ration" or "water-" and
-"vapor" are in text that's pasted from a book. When a line ends in a letter and a hyphen, both
-commands refuse the passage and name that line if:
+"vapor" are in text that's pasted from a book. When a line ends in a letter and a hyphen, every
+command refuses the passage and names that line if:
 - the break is in the middle of a mark's term or of one of its choices; or
 - joining the two lines, with the hyphen or without it, would make an appearance across the break of
   a term that's marked in that paragraph. Plurals and named forms count.
@@ -47,6 +48,36 @@ are 3 sheets from seed 1, with half of the blanks that would fit, up to 10.
 - A blank is avoided if its answer or a related word is still visible nearby. If it's needed to fill
   a sheet, or to make it differ from the others, the key says what's visible and where.
 
+## Starring the terms that matter
+`terms` shows where each term went, so that you needn't read every key. It takes `--sheets`,
+`--blanks` and `--seed`, and describes the sheets that `make` would print with the same options.
+
+    $ tmp/worksheets terms examples/water-cycle.txt
+    sun: sheets 1, 2
+    ...
+    condensation: no sheet
+      Visible nearby: "condenses" in paragraph 2
+
+"Visible nearby" means that the term has a giveaway in every paragraph where it's marked, and lists
+those for the first. "Clashes with" lists the terms that can't share a sheet with it, in at least
+one of the places where they're marked.
+
+To have a term on every sheet, put a `*` at the start of any one of its marks, as in
+`[*condensation | !freezing]`. A `*` anywhere else, or as the whole term, is plain text. Run `terms`
+again, and when you like what it shows, run `make` with the same options.
+
+    *condensation: sheets 1, 2, 3
+      Visible nearby: "condenses" in paragraph 2
+
+- A starred term is asked for even if its answer is visible. If it's marked in several paragraphs,
+  one without a giveaway is preferred.
+- `--blanks` counts the starred terms too. Without it, a sheet has the starred terms and half of the
+  others that fit beside them. The others stop at 10 blanks in all, but stars can go beyond that.
+- `make` and `terms` print nothing if two starred terms clash, if `--blanks` is less than the number
+  of starred terms, or if there's no room for that many blanks with the starred terms among them.
+- `score` ignores stars, so you can change them after printing. The same seed may then give other
+  sheets, so print the keys first.
+
 ## Scoring
 Each sheet has a code, so scoring doesn't need the seed. Put all of the students in one file:
 
@@ -61,8 +92,8 @@ and score again. Adding or removing marks or paragraph breaks can make old codes
 can new wording or a newly named form, if any paragraph used a term before marking it when the
 sheets were printed. Keep the passage that you printed from.
 
-The exit code is 1 for a mistake in a file or too many blanks, 2 for a wrong option or a file that
-can't be read, and 3 if output was lost.
+The exit code is 1 for a mistake in a file, stars that clash, or too many or too few blanks, 2 for a
+wrong option or a file that can't be read, and 3 if output was lost.
 
 ## What's proved, and what isn't
 Proved, for every passage that's accepted, starting from its words and marks:
@@ -76,6 +107,10 @@ Proved, for every passage that's accepted, starting from its words and marks:
   short words, like "pH", are left out.
 - **Planning.** A sheet has as many blanks as were asked for, and no two of them overlap or accept
   each other's term. The program still checks those two things as it runs, but they can't fail.
+- **Stars.** Every sheet has a blank for each term that has a star in any of its marks. Two passages
+  with the same blanks give any paper the same points, whatever their stars.
+- **Where a term went.** The sheets that are found for a term are exactly those, of the ones given,
+  that have a blank for it. A sheet's list of blanks is the one that its pages are printed from.
 - **Giveaways.** Searching a paragraph for an answer always finds the words that spell it exactly.
 - **The bank** has exactly one right word for each blank.
 - **The pages.** Each appearance of a blank's term is printed as a gap of its own, with the number
@@ -89,12 +124,15 @@ The proofs are about runs that finish, and don't rule out every crash. These are
 - **Reading:** both files, splitting text into words, and ignoring case, hyphens and punctuation.
   That decides what counts as an appearance of a term, or as the same answer, in all of the above.
   Refusing a term that's split at the end of a line is only tested too, and so is refusing a passage
-  only when it has a mistake.
+  only when it has a mistake. So are reading a star, and that it changes no word and no blank.
 - **Printing:** wrapping lines, the bank's columns, the spelling of a term in the bank and the key,
   the notes under a key's answers and under a score, and the command line, with which pages it
   prints.
-- **Choosing:** how many blanks fit, spreading them out, numbering them in reading order, and which
-  wrong choices go in the bank.
+- **The rest of `terms`:** that it's given the same sheets as `make`, which terms it lists and in
+  what order, their clashes and giveaways, and printing its lines.
+- **Choosing:** how many blanks fit, how many a sheet has by default, spreading them out, numbering
+  them in reading order, and which wrong choices go in the bank. So are the paragraph that a starred
+  term is blanked in, and that stars are refused only for the three reasons above.
 - **The rest of noticing giveaways:** related words, which paragraphs and answers are searched, and
   leaving out what a blank hides.
 - **Codes that are mistyped, or read after the passage has changed.** It's proved that the blanks
