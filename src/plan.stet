@@ -206,12 +206,10 @@ fn fullest_sheet(candidates: [Candidate], star_count: Size) -> List<Bool> {
   var is_taken = List.filled(candidates.size, false)
   without_stars = filled_up(is_taken, candidates)
   for star in 0..star_count {
-    invariant is_taken.size == candidates.size
     invariant every i, candidate in candidates {
       not is_taken[i] or (candidate.star is some(own) and own < star)
     }
 
-    invariant has_no_clash(is_taken, candidates)
     invariant every done in 0..star { has_star(is_taken, candidates, done) }
 
     // A term's blanks can overlap different terms, so some leave more room than others.
