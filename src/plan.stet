@@ -151,6 +151,7 @@ pub data StarsClash { earlier: Text, later: Text, line: Int }
 // Refuses the first star whose term clashes with that of an earlier one.
 fn check_stars(source: Passage, candidates: [Candidate]) {
   proved require are_mutual(candidates) and candidates.size == source.blanks.size
+  claim succeeds or source.stars.size >= 2
   claim if succeeds {
     every a in source.stars {
       every b in source.stars { a == b or are_apart(a, b, candidates, source.blanks) }
@@ -241,6 +242,7 @@ pub type Planner {
   claim every star in 0..@stars.size { has_star(@fullest, @candidates, star) }
 
 pub fn Planner.new(source: Passage, take rng: random.Rng) -> Planner {
+  claim succeeds or source.stars.size >= 2
   claim if succeeds {
     result.blanks == source.blanks and is_permutation(result.stars, source.stars)
   }
