@@ -71,7 +71,10 @@ fn start_batch(source: Passage, file: cli.File, options: BatchOptions) -> Batch 
           "\"{pair.earlier}\" and \"{pair.later}\" can't share a sheet. Star only one of them"
         describe(Problem { line: pair.line, message }, file)
       }
-      :too_few_blanks(star_count) => "a sheet needs a blank for each of the {star_count} starred terms. Ask for more, or star fewer"
+      :too_few_blanks(star_count) => {
+        needed = "a blank for each of the {star_count} starred terms"
+        "a sheet needs {needed}. Ask for more, or star fewer"
+      }
       :too_many_blanks(capacity) => {
         room = capacity.with_noun("blank", "blanks")
         "found room for only {room} on a sheet. Ask for fewer, or mark more terms"
