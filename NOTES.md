@@ -1,27 +1,30 @@
 # Notes
 
 ## Open questions about the spec
-- **May a starred term be moved to a paragraph with a giveaway, just to make the sheets differ?**
-  Taken here as no, though any other blank may be. If the term has a blank without a giveaway, one
-  with a giveaway is used only to find room for the other blanks. So a sheet repeats an earlier one,
-  with the usual warning, sooner than give a starred term away.
-- **Which of two starred terms that clash is "the later one"?** Taken here as the one whose first
-  star comes later, wherever their unstarred marks are. If several pairs clash, the message is about
-  the first star that clashes with an earlier one.
+- **Is a blank's own wrong choice forgiven, if it's one slip from an accepted answer?** Taken here
+  as no, since rule 3 outranks the ticket. For `[nitrate | !nitrite]`, "nitrite" is still a tempting
+  wrong choice with `--forgive-slips`.
+- **Is another word from the bank forgiven?** Taken here as no, since that would give the blank two
+  right words, against rule 4. If a sheet asks for both "nitrate" and "nitrite", a student who swaps
+  them gets neither point. A code doesn't say which wrong choices were picked for the bank, so this
+  covers each one that could have been: any that's listed for a blank on the sheet, unless a blank
+  there accepts it.
 
 ## Rules that must always hold
 1. Every key matches its own sheet, blank for blank.
 2. A term is blanked only if its other appearances in that paragraph are hidden too, named forms
    included.
-3. No wrong choice is also an accepted answer for the same blank.
-4. The word bank has exactly one right word for each blank.
-5. A student gets a point for each accepted answer and for nothing else, and is never scored
-   against another sheet's key.
+3. No wrong choice is also an accepted answer for the same blank, even if slips are forgiven.
+4. The word bank has exactly one right word for each blank, even if slips are forgiven.
+5. A student gets a point for each accepted answer, and with `--forgive-slips` for each forgiven
+   one, and for nothing else. A student is never scored against another sheet's key.
 6. The same passage, seed and options always give the same sheets.
 7. A passage's sheets with the same terms in the same order give any paper the same score.
 8. Every sheet has a blank for each starred term, or nothing is printed.
 9. `terms` names exactly the sheets on which `make`, with the same options, asks for each term.
 10. Adding or removing stars never changes a paper's score.
+11. Without `--forgive-slips`, nothing is forgiven. The option never lowers a score, and each point
+    that it adds has its line in the report.
 
 ## Other rules that a user would notice
 - An appearance of a term is the same whole words in any case, marked or not, or their regular
@@ -66,11 +69,19 @@
   and refuse.
 - The blanks that fit beside the starred terms are counted with each of those in the paragraph that
   seems to leave the most room, even if it has a giveaway there.
-- A starred term's paragraphs take turns from sheet to sheet, if they're equally good.
+- A starred term's paragraphs take turns from sheet to sheet, if they're equally good. If one has no
+  giveaway, one that has is used only to find room for the other blanks. So a sheet repeats an
+  earlier one sooner than give a starred term away.
+- Of two starred terms that clash, "the later one" is the one whose first star comes later. If
+  several pairs clash, the message is about the first star that clashes with an earlier one.
 - If no new set of blanks is found, a sheet repeats an earlier one's, with a warning.
 - Asking for more sheets doesn't change the first ones.
 - A paper with a wrong code, an unreadable line or a repeated or unknown number is reported and not
   scored. The other papers still are. A missing answer just loses its point.
+- For a slip, a hyphen or an apostrophe ends a word, so "run-off" and "Moon's" have no word of five
+  letters. An accent is part of its letter, so "naive" is one slip from "naïve". "ß" counts as "ss".
+- A slip is forgiven even if it's as near to a wrong choice, as "nitrte" is for
+  `[nitrate | !nitrite]`. So is a real word that isn't a wrong choice or one for the bank.
 - An answer's number can be followed by any of `.`, `)` and `:`, or by a dash and a space. `3 - 40`
   is an unreadable line, since the dash might be a minus sign.
 - Blanks are numbered by where their terms first appear, marked or not, so new wording can reorder
