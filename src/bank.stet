@@ -38,6 +38,13 @@ pub spec fn has_one_right_word_each(bank: [Phrase], key: [Blank]) -> Bool {
   }
 }
 
+// Says whether the word could be in this key's bank, whatever the seed was.
+pub fn could_offer(key: [Blank], word: Phrase) -> Bool {
+  key.any(blank => blank.choices.answer.keys == word.keys)
+    or (key.any(blank => word.is_among(blank.choices.wrong))
+      and not key.any(blank => blank.choices.accepts(word)))
+}
+
 // The bank is in alphabetical order, which says nothing about the order of the blanks.
 pub fn for_key(key: [Blank], edit rng: random.Rng) -> List<Phrase> {
   require has_no_shared_answer(key)

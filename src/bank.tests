@@ -1,4 +1,4 @@
-import ./helpers { texts }
+import ./helpers { phrase, texts }
 import ./passage { Passage }
 
 fn bank_of(text: Str, seed: Int) -> List<Text> {
@@ -18,4 +18,11 @@ test "a wrong choice that another blank accepts is left out" (seed: Int) {
 
 test "two blanks don't pick the same wrong choice" (seed: Int) {
   expect bank_of("[dew | !fog] [ice | !fog | !hail]", seed) == ["dew", "fog", "hail", "ice"]
+}
+
+test "a bank could offer just the words that some seed puts in it" {
+  text = "[dew | !rain | !sleet | !fog | !frost] [sleet | rain | slush] [ice | !hail]"
+  offered = List.filled_by(20, seed => bank_of(text, seed)).flat_map(words => words)
+  word = each("dew", "rain", "sleet", "fog", "frost", "slush", "ice", "hail", "snow")
+  expect could_offer(Passage.read(text).blanks, phrase(word)) == offered.has(word)
 }

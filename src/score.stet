@@ -1,9 +1,11 @@
 // Scores one student's paper against the key of the sheet that it names.
+import ./bank
 import ./choices { Choices, Phrase }
 import ./lines { Problem }
 import ./papers { Answer, Paper }
-import ./passage { Passage }
+import ./passage { Blank, Passage }
 import ./sheet_code
+import ./slips
 
 type Verdict = right | tempting | wrong | unanswered
 
@@ -20,6 +22,14 @@ fn verdict(options: Choices, typed: Phrase?) -> Verdict {
   given = typed else return :unanswered
   if options.accepts(given) { return :right }
   if given.is_among(options.wrong) { :tempting } else { :wrong }
+}
+
+// Returns the first accepted answer that `given` is a slip for, if it's forgiven. A tempting wrong
+// choice isn't, and nor is a word from the bank, which would give this blank two right words.
+fn forgiven_as(given: Phrase, options: Choices, key: [Blank]) -> Phrase? {
+  if verdict(options, given) != :wrong { return none }
+  meant = try options.accepted().first_where(one => slips.is_slip(given, one))
+  if bank.could_offer(key, given) { none } else { meant }
 }
 
 // Each answer is for one of the sheet's blanks, and no blank has two.
@@ -96,8 +106,8 @@ pub proof fn stars_change_no_points(a: Passage, b: Passage, paper: Paper, key: [
   claim points_for(paper, key, a) == points_for(paper, key, b)
 }
 
-// Returns the student's score, and a line for each blank that they missed.
-pub fn report(source: Passage, paper: Paper) -> Text {
+// Returns the student's score, and a line for each blank that they missed or were forgiven.
+pub fn report(source: Passage, paper: Paper, forgive_slips: Bool = false) -> Text {
   claim succeeds
     == (sheet_code.read(source, paper.code) is some(key) and fits_sheet(paper.answers, key.size))
 
@@ -111,14 +121,23 @@ pub fn report(source: Passage, paper: Paper) -> Text {
     message: "no sheet has the code \"{paper.code}\". It's mistyped, or the passage has changed",
   }
 
-  var points = 0, misses = ""
+  key = chosen.map(index => source.blanks[index])
+  var points = 0, notes = ""
   for at, answer in answers_by_blank(paper, chosen.size) {
     invariant points == points_for(paper, chosen[..at], source)
 
-    options = source.blanks[chosen[at]].choices
+    options = key[at].choices
     typed = answer else ""
     given = if answer is none { none } else { Phrase.read(typed) }
     prove earns_point(paper, at + 1, options) == (given is some(phrase) and options.accepts(phrase))
+    if forgive_slips
+        and given is some(phrase)
+        and forgiven_as(phrase, options, key) is some(meant) {
+      points += 1
+      notes.add("  {at + 1}. \"{typed}\" is forgiven (spelling: {meant.text})\n")
+      continue
+    }
+
     miss = match verdict(options, given) {
       :right => {
         points += 1
@@ -129,8 +148,8 @@ pub fn report(source: Passage, paper: Paper) -> Text {
       :unanswered => "no answer"
     }
 
-    misses.add("  {at + 1}. {miss} (key: {options.answer.text})\n")
+    notes.add("  {at + 1}. {miss} (key: {options.answer.text})\n")
   }
 
-  "{paper.name}: {points}/{chosen.size}\n{misses}"
+  "{paper.name}: {points}/{chosen.size}\n{notes}"
 }

@@ -69,3 +69,65 @@ test "a code that's mistyped as the same term's in another paragraph gives the s
   paper = Paper { name: "Ada", code: each("1-P8GG", "2-P8GG"), code_line: 2, answers }
   expect report(source, paper) == "Ada: 1/1\n"
 }
+
+// Scores answers to a sheet that has the passage's first blanks, one for each answer.
+fn forgiving(text: Str, typed: [Str]) -> Text {
+  source = Passage.read(text)
+  answers = List.filled_by(typed.size, at => Answer { line: 3, number: at + 1, text: typed[at] })
+  code = sheet_code.write(source, List.filled_by(typed.size, at => Size(at)))
+  report(source, Paper { name: "Ada", code, code_line: 2, answers }, forgive_slips: true)
+}
+
+test "a forgiven answer earns its point, and has a line among the misses" {
+  text = "[frost | !sleet] [water vapor] [cloud] [glacier] [runoff]"
+  expect forgiving(text, ["sleet", "Water-Vapour.", "Cloud", "glasser", ""]) == """
+    Ada: 2/5
+      1. "sleet" is a tempting wrong choice (key: frost)
+      2. "Water-Vapour." is forgiven (spelling: water vapor)
+      4. "glasser" isn't accepted (key: glacier)
+      5. no answer (key: runoff)
+
+    """
+}
+
+test "the spelling is the first on the key that's one slip away, as the key has it" {
+  text = "One [nucleus | nuclear | Kernel | =nuclei]. A nucleus."
+  (typed, spelling) = each(("nucleu", "nucleus"), ("nuclea", "nuclei"), ("kernal", "Kernel"))
+  expect forgiving(text, [typed])
+    == "Ada: 1/1\n  1. \"{typed}\" is forgiven (spelling: {spelling})\n"
+}
+
+test "an accepted answer gets no line, though it's one slip from another" {
+  expect forgiving("[vapor | vapour]", [each("vapor", "vapour")]) == "Ada: 1/1\n"
+}
+
+test "a blank's own wrong choice isn't forgiven, even if it's kept out of the bank" {
+  text = each("[nitrate | !nitrite] [salt]", "[nitrate | !nitrite] [salt | nitrite]")
+  expect forgiving(text, ["Nitrite.", "salt"])
+    == "Ada: 1/2\n  1. \"Nitrite.\" is a tempting wrong choice (key: nitrate)\n"
+  expect forgiving(text, ["nitrte", "salt"]).starts_with("Ada: 2/2\n")
+}
+
+test "nor is another word that the bank could have" {
+  expect forgiving("[nitrate] [nitrite]", ["nitrite", "nitrate"]) == """
+    Ada: 0/2
+      1. "nitrite" isn't accepted (key: nitrate)
+      2. "nitrate" isn't accepted (key: nitrite)
+
+    """
+
+  expect forgiving("[nitrate] [salt | !sand | !nitrite]", ["nitrite", "salt"])
+    == "Ada: 1/2\n  1. \"nitrite\" isn't accepted (key: nitrate)\n"
+}
+
+test "but a word is forgiven if it can't be in this sheet's bank" {
+  text = each(
+    "[nitrate] [salt] [sand] [nitrite]",
+    "[nitrate] [salt] [sand] [clay | !nitrite]",
+    "[nitrate] [salt | nitrite] [sand]",
+    "[nitrate] [salt | nitrite] [sand | !nitrite]",
+  )
+
+  expect forgiving(text, ["nitrite", "salt", "sand"])
+    == "Ada: 3/3\n  1. \"nitrite\" is forgiven (spelling: nitrate)\n"
+}
