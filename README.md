@@ -92,6 +92,26 @@ and score again. Adding or removing marks or paragraph breaks can make old codes
 can new wording or a newly named form, if any paragraph used a term before marking it when the
 sheets were printed. Keep the passage that you printed from.
 
+If you aren't grading spelling, add `--forgive-slips`. An answer that's one slip away from an
+accepted one then earns its point, and gets a line with the right spelling.
+
+    $ tmp/worksheets score examples/water-cycle.txt examples/answers.txt --forgive-slips
+    Ada: 9/9
+    Ben: 7/9
+      2. "oxygen" is a tempting wrong choice (key: water vapor)
+      7. "precipatation" is forgiven (spelling: precipitation)
+      9. no answer (key: infiltration)
+
+- A slip is one letter added, left out or changed, or two letters beside each other swapped. An
+  answer may have only one. A space, a digit or a symbol isn't a letter, so "run off" is no slip for
+  "runoff".
+- It has to be inside a word that has at least five letters and no digit in the accepted answer. So
+  "clod" is a slip for "cloud", but "rian" isn't one for "rain".
+- The term, its forms and its listed answers all count. If several are one slip away, the line gives
+  the first on the key.
+- A blank's wrong choice is never forgiven, and nor is a word that could be in the sheet's bank. So
+  to keep "nitrite" from passing for "nitrate", write `[nitrate | !nitrite]`.
+
 The exit code is 1 for a mistake in a file, stars that clash, or too many or too few blanks, 2 for a
 wrong option or a file that can't be read, and 3 if output was lost.
 

@@ -12,8 +12,8 @@ import ./terms
 // Makes fill-in-the-blank worksheets from a passage with marks like [term | also right | !wrong].
 type Command =
   | make(passage: cli.File, BatchOptions, PageOptions)  // print worksheets, and then their keys
-  | terms(passage: cli.File, BatchOptions)              // list the sheets that ask for each term
-  | score(passage: cli.File, answers: cli.File)         // score a file of typed answers
+  | terms(passage: cli.File, BatchOptions)  // list the sheets that ask for each term
+  | score(passage: cli.File, answers: cli.File, ScoreOptions)  // score a file of typed answers
 
 data BatchOptions {
   sheets: Count = 3,  // how many worksheets to make
@@ -27,9 +27,15 @@ data PageOptions {
 
 type Pages = sheets | keys
 
+data ScoreOptions {
+  // forgive one letter added, left out, changed or swapped in a word of five letters or more
+  forgive_slips: Bool,
+}
+
 Command is cli.Cli
 BatchOptions is cli.Cli
 PageOptions is cli.Cli { only as "--only" }
+ScoreOptions is cli.Cli
 
 // The ways that a run can fail. Each one holds the message for the user.
 type Failure = bad_input(Text) | read_failed(Text) | write_failed(Text)
@@ -113,15 +119,15 @@ fn list_terms(file: cli.File, options: BatchOptions) {
   print(terms.report(source, sheets, chosen))
 }
 
-fn report_for(source: Passage, entry: Entry) -> Text {
+fn report_for(source: Passage, entry: Entry, options: ScoreOptions) -> Text {
   match entry {
-    :paper(paper) => score.report(source, paper)
+    :paper(paper) => score.report(source, paper, options.forgive_slips)
     :unreadable(problem) => fail problem
   }
 }
 
 // One student's mistake doesn't hold up the rest of the class.
-fn score_papers(passage_file: cli.File, answers_file: cli.File) {
+fn score_papers(passage_file: cli.File, answers_file: cli.File, options: ScoreOptions) {
   source = read_passage(passage_file)
   entries = papers.read(read_text(answers_file))
   if entries.is_empty() {
@@ -130,7 +136,7 @@ fn score_papers(passage_file: cli.File, answers_file: cli.File) {
 
   var unscored = 0
   for entry in entries {
-    report = report_for(source, entry) catch problem {
+    report = report_for(source, entry, options) catch problem {
       warn(describe(problem, answers_file))
       unscored += 1
       continue
@@ -148,7 +154,7 @@ fn run(command: Command) {
   match command {
     :make(file, options, pages) => make(file, options, pages.only)
     :terms(file, options) => list_terms(file, options)
-    :score(passage_file, answers_file) => score_papers(passage_file, answers_file)
+    :score(passage_file, answers_file, options) => score_papers(passage_file, answers_file, options)
   }
 }
 

@@ -86,6 +86,22 @@ test "the sample answers are scored" with scenarios {
   })
 }
 
+test "Ben gains a point if slips are forgiven" with scenarios {
+  with_tool(() => {
+    write_file("answers", sample_answers)
+    expect run_command("score water answers --forgive-slips") == CommandResult {
+      stdout: """
+        Ada: 9/9
+        Ben: 7/9
+          2. "oxygen" is a tempting wrong choice (key: water vapor)
+          7. "precipatation" is forgiven (spelling: precipitation)
+          9. no answer (key: infiltration)
+
+        """,
+    }
+  })
+}
+
 test "they get the same scores after a marked term is used earlier in its paragraph"
     with scenarios {
   with_tool(() => {
@@ -342,5 +358,199 @@ test "terms names the sheets that make asks for each term on, and refuses and wa
     }
 
     expect named == made.stdout.count(". ")
+  })
+}
+
+// The passage has one paragraph for each of `sentences`.
+fn score_class(
+  sentences: [Text],
+  class: [Text],
+  option: Str = " --forgive-slips",
+) -> CommandResult {
+  write_file("p", sentences.join("\n\n"))
+  write_file("a", class.join("\n"))
+  run_command("score p a{option}")
+}
+
+const four_terms: List<Text> = [
+  "Heat causes [evaporation | !melting].",
+  "Cooling causes [condensation | !freezing].",
+  "Then comes [precipitation | !humidity].",
+  "Snow may build a [glacier | !iceberg].",
+]
+
+test "slips are forgiven only when the teacher asks" with scenarios {
+  with_tool(() => {
+    class: List<Text> = [
+      "Name: Ben\nCode: F-MF66\n1. evaporration\n2. condenstion\n3. precipatation\n4. glaceir\n",
+      "Name: Cy\nCode: F-MF66\n4. Glacier\n3. percipitation\n1. melting\n",
+    ]
+    expect score_class(four_terms, class) == CommandResult {
+      stdout: """
+        Ben: 4/4
+          1. "evaporration" is forgiven (spelling: evaporation)
+          2. "condenstion" is forgiven (spelling: condensation)
+          3. "precipatation" is forgiven (spelling: precipitation)
+          4. "glaceir" is forgiven (spelling: glacier)
+        Cy: 2/4
+          1. "melting" is a tempting wrong choice (key: evaporation)
+          2. no answer (key: condensation)
+          3. "percipitation" is forgiven (spelling: precipitation)
+
+        """,
+    }
+
+    expect score_class(four_terms, class, option: "") == CommandResult {
+      stdout: """
+        Ben: 0/4
+          1. "evaporration" isn't accepted (key: evaporation)
+          2. "condenstion" isn't accepted (key: condensation)
+          3. "precipatation" isn't accepted (key: precipitation)
+          4. "glaceir" isn't accepted (key: glacier)
+        Cy: 1/4
+          1. "melting" is a tempting wrong choice (key: evaporation)
+          2. no answer (key: condensation)
+          3. "percipitation" isn't accepted (key: precipitation)
+
+        """,
+    }
+  })
+}
+
+test "a slip can be at either end of a word, but an answer may have only one" with scenarios {
+  with_tool(() => {
+    class: List<Text> = [
+      "Name: Di\nCode: F-MF66\n1. vaporation\n2. kondensation\n3. precipitatino\n4. glaciers\n",
+      "Name: Ed\nCode: F-MF66\n1. evaparatoin\n2. freezng\n3. precipitati\n4. glareic\n",
+    ]
+    expect score_class(four_terms, class) == CommandResult {
+      stdout: """
+        Di: 4/4
+          1. "vaporation" is forgiven (spelling: evaporation)
+          2. "kondensation" is forgiven (spelling: condensation)
+          3. "precipitatino" is forgiven (spelling: precipitation)
+          4. "glaciers" is forgiven (spelling: glacier)
+        Ed: 0/4
+          1. "evaparatoin" isn't accepted (key: evaporation)
+          2. "freezng" isn't accepted (key: condensation)
+          3. "precipitati" isn't accepted (key: precipitation)
+          4. "glareic" isn't accepted (key: glacier)
+
+        """,
+    }
+  })
+}
+
+test "a slip in a short word isn't forgiven" with scenarios {
+  with_tool(() => {
+    sentences: List<Text> = [
+      "Droplets make a [cloud].",
+      "They fall as [rain].",
+      "Air cools to the [dew point].",
+    ]
+    class: List<Text> = [
+      "Name: Flo\nCode: 7-VYVJ\n1. clod\n2. rian\n3. dew piont\n",
+      "Name: Gus\nCode: 7-VYVJ\n1. Cloud.\n2. raain\n3. dow point\n",
+    ]
+    expect score_class(sentences, class) == CommandResult {
+      stdout: """
+        Flo: 2/3
+          1. "clod" is forgiven (spelling: cloud)
+          2. "rian" isn't accepted (key: rain)
+          3. "dew piont" is forgiven (spelling: dew point)
+        Gus: 1/3
+          2. "raain" isn't accepted (key: rain)
+          3. "dow point" isn't accepted (key: dew point)
+
+        """,
+    }
+  })
+}
+
+test "nor is one with a space or a digit" with scenarios {
+  with_tool(() => {
+    sentences: List<Text> = [
+      "The gas is [water vapor].",
+      "Streams carry [runoff].",
+      "Chalk is [CaCO3].",
+      "The ice is [10000] years old.",
+    ]
+    class: List<Text> = [
+      "Name: Hal\nCode: F-AZ58\n1. Water-Vapour.\n2. run off\n3. CaKO3\n4. 10001\n",
+      "Name: Ivy\nCode: F-AZ58\n1. watter vaper\n2. run0ff\n3. caco3\n4. 1000\n",
+    ]
+    expect score_class(sentences, class) == CommandResult {
+      stdout: """
+        Hal: 1/4
+          1. "Water-Vapour." is forgiven (spelling: water vapor)
+          2. "run off" isn't accepted (key: runoff)
+          3. "CaKO3" isn't accepted (key: CaCO3)
+          4. "10001" isn't accepted (key: 10000)
+        Ivy: 1/4
+          1. "watter vaper" isn't accepted (key: water vapor)
+          2. "run0ff" isn't accepted (key: runoff)
+          4. "1000" isn't accepted (key: 10000)
+
+        """,
+    }
+  })
+}
+
+test "slips for listed answers and named forms are forgiven too" with scenarios {
+  with_tool(() => {
+    sentences: List<Text> = [
+      "Rain soaks in by [infiltration | percolation].",
+      "A tree sheds each [leaf | =leaves].",
+      "The planet [Jupiter] is huge.",
+      "Volcanoes smell of [sulfur | sulphur].",
+    ]
+    class: List<Text> = [
+      "Name: Jo\nCode: F-9T5S\n1. percalation\n2. leavs\n3. jupitor\n4. sulhur\n",
+      "Name: Kit\nCode: F-9T5S\n1. percolation\n2. leef\n3. jupiter\n4. sulpher\n",
+    ]
+    expect score_class(sentences, class) == CommandResult {
+      stdout: """
+        Jo: 4/4
+          1. "percalation" is forgiven (spelling: percolation)
+          2. "leavs" is forgiven (spelling: leaves)
+          3. "jupitor" is forgiven (spelling: Jupiter)
+          4. "sulhur" is forgiven (spelling: sulfur)
+        Kit: 3/4
+          2. "leef" isn't accepted (key: leaf)
+          4. "sulpher" is forgiven (spelling: sulphur)
+
+        """,
+    }
+  })
+}
+
+test "so is one for a hidden plural, and a paper that doesn't fit is still refused" with scenarios {
+  with_tool(() => {
+    sentences: List<Text> = [
+      "Droplets make a [*cloud]. Such clouds drift.",
+      "Wells reach an [aquifer].",
+    ]
+    class: List<Text> = [
+      "Name: Lee\nCode: 3-93VW\n1. clowd\n3. aquifer\n",
+      "Name: Mo\nCode: 3-93VW\n1. clouds\n2. aquafer\n",
+      "Name: Nan\nCode: 3-93VW\n1. cluods\n2. aquifer\n",
+    ]
+    ran = score_class(sentences, class)
+    expect ran.exit_code == 1 and ran.stderr.contains("no blank 3")
+    expect ran.stdout == """
+      Mo: 2/2
+        2. "aquafer" is forgiven (spelling: aquifer)
+      Nan: 2/2
+        1. "cluods" is forgiven (spelling: clouds)
+
+      """
+  })
+}
+
+test "only score takes --forgive-slips, and its help says so" with scenarios {
+  with_tool(() => {
+    ran = run_command("{each("make", "terms")} water --forgive-slips")
+    expect ran.exit_code == 2 and ran.stdout == "" and ran.stderr.contains("--forgive-slips")
+    expect run_command("score --help").stdout.contains("--forgive-slips")
   })
 }
