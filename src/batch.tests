@@ -305,3 +305,83 @@ test "copying the key earns the point, however the term is spelled" (scraps: Lis
 }
 
 test "and whatever characters it has" (term: Text) { check_copying_the_key("[{term}]") }
+
+// Many of these are one letter apart, and none is a swap of another.
+type Alike = nitrate | nitrite | nitride | citrate | titrate | hydride
+
+data AlikeMark { term: Alike, other: Alike?, wrong: Alike? }
+type AlikeMarks = List<AlikeMark> where 1 <= it.size <= 5
+
+fn AlikeMark.markup(self) -> Text {
+  other = @other.map(word => " | {word.name}") else ""
+  wrong = @wrong.map(word => " | !{word.name}") else ""
+  "[{@term.name}{other}{wrong}]"
+}
+
+// In the key's order, with repeats.
+fn accepted_for(term: Alike, marks: [AlikeMark]) -> List<Alike> {
+  [term] + marks.filter(mark => mark.term == term).filter_map(mark => mark.other)
+}
+
+fn is_wrong_for(term: Alike, typed: Alike, marks: [AlikeMark]) -> Bool {
+  marks.any(mark => mark.term == term and mark.wrong == typed)
+}
+
+fn expected_spelling(term: Alike, typed: Alike, key: [Alike], marks: [AlikeMark]) -> Alike? {
+  is_decoy = key.any(one => is_wrong_for(one, typed, marks))
+    and key.all(one => not accepted_for(one, marks).has(typed))
+  accepted = accepted_for(term, marks)
+  if accepted.has(typed) or is_wrong_for(term, typed, marks) or key.has(typed) or is_decoy {
+    return none
+  }
+
+  accepted.first_where(word => {
+    List.filled_by(7, at => word.name[at] != typed.name[at]).count(differs => differs) == 1
+  })
+}
+
+fn check_forgiving(source: Passage, marks: [AlikeMark], made: Worksheet) {
+  key = terms_on(made).filter_map(term => Alike.from_name(term))
+  for typed in Alike.all {
+    answers = List.filled_by(key.size, at => Answer { line: 3, number: at + 1, text: typed.name })
+    paper = Paper { name: "Ada", code: made.code, code_line: 2, answers }
+    strict = score.report(source, paper)
+    forgiving = score.report(source, paper, forgive_slips: true)
+
+    // No word in the printed bank becomes right for another blank.
+    if made.student_page.contains("* {typed.name}") { expect forgiving == strict }
+
+    // Each added point turns a miss's line into its own, and nothing else changes.
+    var expected = copy strict, points = key.size - strict.count("\n  ")
+    for at, term in key {
+      meant = expected_spelling(term, typed, key, marks) else continue
+      start = "  {at + 1}. \"{typed.name}\""
+      expected = expected
+        .replace("Ada: {points}/", "Ada: {points + 1}/")
+        .replace(
+          "{start} isn't accepted (key: {term.name})",
+          "{start} is forgiven (spelling: {meant.name})",
+        )
+      points += 1
+    }
+
+    expect forgiving == expected
+  }
+}
+
+test "forgiving slips keeps the rules, among words that are alike" (marks: AlikeMarks, seed: Int) {
+  set_time_limit(120s)
+  source = Passage.read(marks.map(mark => mark.markup()).join("\n\n")) catch _ {
+    expect marks.any(mark => mark.wrong is some(word) and accepted_for(mark.term, marks).has(word))
+    return
+  }
+
+  for count in 1..=marks.size {
+    var sheets = Batch(source, seed, count) catch e {
+      expect e == :too_many_blanks(count - 1) and count > 1
+      return
+    }
+
+    for _ in 0..2 { check_forgiving(source, marks, sheets.make_next()) }
+  }
+}
