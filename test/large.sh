@@ -22,6 +22,16 @@ awk '/Key to sheet/ { print "Name: Student"; print "Code: " $NF } /^ *[0-9]+\. t
 "$PROGRAM" score passage answers > scores
 [ "$(grep -c '^Student: 200/200$' scores)" = 30 ]
 
+# Each term also accepts a phrase like "other 1000". With a slip in every answer, each point is
+# forgiven and has its line, or else is lost.
+sed 's/| other/| other /' passage > listed
+sed 's/\. term/. ohter /' answers > slips
+"$PROGRAM" score listed slips --forgive-slips > scores
+[ "$(grep -c '^Student: 200/200$' scores)" = 30 ]
+[ "$(grep -c '"ohter \(....\)" is forgiven (spelling: other \1)$' scores)" = 6000 ]
+"$PROGRAM" score listed slips > scores
+[ "$(grep -c '^Student: 0/200$' scores)" = 30 ]
+
 # The same chapter as one paragraph, with a named form in each mark and 4,000 lines that end in a
 # hyphen. Only the last of them splits a term.
 awk 'BEGIN {
