@@ -17,6 +17,10 @@ fn pick_decoys(key: [Blank], edit rng: random.Rng) -> List<Phrase> {
     every blank in key { not blank.choices.accepts(decoy) }
   }
 
+  claim every decoy in result {
+    any blank in key { decoy.is_among(blank.choices.wrong) }
+  }
+
   var decoys = List<Phrase>()
   for blank in key {
     usable = blank.choices.wrong.filter(choice => {
@@ -38,8 +42,17 @@ pub spec fn has_one_right_word_each(bank: [Phrase], key: [Blank]) -> Bool {
   }
 }
 
+// The word is a blank's answer, or else a wrong choice that no blank accepts.
+pub spec fn is_bank_word(key: [Blank], word: Phrase) -> Bool {
+  any blank in key { blank.choices.answer.keys == word.keys }
+    or (any blank in key { word.is_among(blank.choices.wrong) }
+      and every blank in key { not blank.choices.accepts(word) })
+}
+
 // Says whether the word could be in this key's bank, whatever the seed was.
 pub fn could_offer(key: [Blank], word: Phrase) -> Bool {
+  claim result == is_bank_word(key, word)
+
   key.any(blank => blank.choices.answer.keys == word.keys)
     or (key.any(blank => word.is_among(blank.choices.wrong))
       and not key.any(blank => blank.choices.accepts(word)))
@@ -51,6 +64,7 @@ pub fn for_key(key: [Blank], edit rng: random.Rng) -> List<Phrase> {
   proved require has_no_shared_answer(key)
 
   claim has_one_right_word_each(result, key)
+  claim every entry in result { is_bank_word(key, entry) }
 
   entries = key.map(blank => blank.choices.answer) + pick_decoys(key, edit rng)
   choices.without_repeats(entries.sorted_by(entry => entry.keys[..]))

@@ -83,6 +83,7 @@ pub fn Batch.make_next(edit self) -> Worksheet uses nothing {
         == pages.key_page(@source, Sheet(@source, indexes), label_for(result.number, result.code))
       and any shown: List<Phrase> {
         bank.has_one_right_word_each(shown, Sheet(@source, indexes).key)
+          and every entry in shown { bank.is_bank_word(Sheet(@source, indexes).key, entry) }
           and result.student_page == pages.student_page(
             @source,
             Sheet(@source, indexes),

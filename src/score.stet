@@ -24,12 +24,80 @@ fn verdict(options: Choices, typed: Phrase?) -> Verdict {
   if given.is_among(options.wrong) { :tempting } else { :wrong }
 }
 
+spec fn is_forgiven(given: Phrase, options: Choices, key: [Blank]) -> Bool {
+  opaque
+  not options.accepts(given)
+    and not given.is_among(options.wrong)
+    and not bank.is_bank_word(key, given)
+    and (slips.is_slip(given, options.answer)
+      or any other in options.others { slips.is_slip(given, other) })
+}
+
 // Returns the first accepted answer that `given` is a slip for, if it's forgiven. A tempting wrong
 // choice isn't, and nor is a word from the bank, which would give this blank two right words.
 fn forgiven_as(given: Phrase, options: Choices, key: [Blank]) -> Phrase? {
+  claim (result is not none) == is_forgiven(given, options, key)
+  claim if result is some(meant) {
+    any at, one in [options.answer] + options.others {
+      one == meant
+        and slips.is_slip(given, meant)
+        and every earlier in ([options.answer] + options.others)[..at] {
+          not slips.is_slip(given, earlier)
+        }
+    }
+  }
+
+  // Copying one of the blank's wrong choices, or any blank's answer, is never forgiven.
+  claim if given.is_among(options.wrong) { result is none }
+  claim every blank in key {
+    if given.keys == blank.choices.answer.keys { result is none }
+  }
+
   if verdict(options, given) != :wrong { return none }
   meant = try options.accepted().first_where(one => slips.is_slip(given, one))
   if bank.could_offer(key, given) { none } else { meant }
+}
+
+spec fn is_right(typed: Str, options: Choices) -> Bool {
+  Phrase.read(typed) is some(given) and options.accepts(given)
+}
+
+spec fn is_forgiven_text(typed: Str, options: Choices, key: [Blank]) -> Bool {
+  Phrase.read(typed) is some(given) and is_forgiven(given, options, key)
+}
+
+// `line` is what the report says about an answer, and is empty if it's right as typed.
+data Grade { has_point: Bool, line: Text = "" }
+
+fn grade(key: [Blank], at: Size, answer: Text?, forgive_slips: Bool) -> Grade {
+  require at < key.size
+  claim result.has_point
+    == (answer is some(typed)
+      and (is_right(typed, key[at].choices)
+        or (forgive_slips and is_forgiven_text(typed, key[at].choices, key))))
+  claim if answer is some(typed) and is_forgiven_text(typed, key[at].choices, key) {
+    not is_right(typed, key[at].choices)
+      and if forgive_slips {
+        result.line.starts_with("  {at + 1}. \"{typed}\" is forgiven (spelling: ")
+      }
+  }
+
+  options = key[at].choices
+  typed = answer else ""
+  given = if answer is none { none } else { Phrase.read(typed) }
+  if forgive_slips and given is some(phrase) and forgiven_as(phrase, options, key) is some(meant) {
+    line = "  {at + 1}. \"{typed}\" is forgiven (spelling: {meant.text})\n"
+    return Grade { has_point: true, line }
+  }
+
+  miss = match verdict(options, given) {
+    :right => return Grade { has_point: true }
+    :tempting => "\"{typed}\" is a tempting wrong choice"
+    :wrong => "\"{typed}\" isn't accepted"
+    :unanswered => "no answer"
+  }
+
+  Grade { has_point: false, line: "  {at + 1}. {miss} (key: {options.answer.text})\n" }
 }
 
 // Each answer is for one of the sheet's blanks, and no blank has two.
@@ -75,15 +143,33 @@ fn answers_by_blank(paper: Paper, blank_count: Size) -> List<Text?> {
 
 // The paper has an answer with this blank's number, and the blank accepts it.
 spec fn earns_point(paper: Paper, number: Int, options: Choices) -> Bool {
-  any answer in paper.answers {
-    answer.number == number and Phrase.read(answer.text) is some(given) and options.accepts(given)
-  }
+  any answer in paper.answers { answer.number == number and is_right(answer.text, options) }
 }
 
 spec fn points_for(paper: Paper, chosen: [Size], source: Passage) -> Int {
   range_list(0, chosen.size).count(at => {
     source.blanks.get(chosen[at]) is some(blank) and earns_point(paper, at + 1, blank.choices)
   })
+}
+
+// The paper has an answer with this blank's number, and it's forgiven.
+spec fn has_forgiven_slip(paper: Paper, at: Int, key: [Blank]) -> Bool {
+  0 <= at < key.size and any answer in paper.answers {
+    answer.number == at + 1 and is_forgiven_text(answer.text, key[at].choices, key)
+  }
+}
+
+spec fn blanks_on(chosen: [Size], source: Passage) -> [Blank] {
+  require every index in chosen { index < source.blanks.size }
+
+  chosen.map(index => source.blanks[index])
+}
+
+// What forgiving slips adds to the score, for the key's first `count` blanks.
+spec fn points_for_slips(paper: Paper, key: [Blank], count: Int) -> Int {
+  claim result >= 0
+
+  range_list(0, count).count(at => has_forgiven_slip(paper, at, key))
 }
 
 // Sheets with the same terms in the same order give any paper the same score.
@@ -95,6 +181,25 @@ pub proof fn same_terms_same_points(source: Passage, paper: Paper, a: [Size], b:
   }
 
   claim points_for(paper, a, source) == points_for(paper, b, source)
+  claim points_for_slips(paper, blanks_on(a, source), a.size)
+    == points_for_slips(paper, blanks_on(b, source), b.size)
+
+  spec one = blanks_on(a, source)
+  spec other = blanks_on(b, source)
+  prove every at in 0..a.size { one[at].choices == other[at].choices }
+  prove every word: Phrase {
+    bank.is_bank_word(one, word) == bank.is_bank_word(other, word)
+  }
+
+  prove every word: Phrase {
+    every at in 0..a.size {
+      is_forgiven(word, one[at].choices, one) == is_forgiven(word, other[at].choices, other)
+    }
+  }
+
+  prove every at in 0..a.size {
+    has_forgiven_slip(paper, at, one) == has_forgiven_slip(paper, at, other)
+  }
 }
 
 // Passages that differ only in their stars find the same key for a paper, and give it the same
@@ -104,6 +209,10 @@ pub proof fn stars_change_no_points(a: Passage, b: Passage, paper: Paper, key: [
 
   claim sheet_code.read(a, paper.code) == sheet_code.read(b, paper.code)
   claim points_for(paper, key, a) == points_for(paper, key, b)
+  claim if every index in key { index < a.blanks.size } {
+    points_for_slips(paper, blanks_on(key, a), key.size)
+      == points_for_slips(paper, blanks_on(key, b), key.size)
+  }
 }
 
 // Returns the student's score, and a line for each blank that they missed or were forgiven.
@@ -112,8 +221,23 @@ pub fn report(source: Passage, paper: Paper, forgive_slips: Bool = false) -> Tex
     == (sheet_code.read(source, paper.code) is some(key) and fits_sheet(paper.answers, key.size))
 
   // The score is a point for each accepted answer, out of the blanks that the paper's code names.
-  claim if succeeds and sheet_code.read(source, paper.code) is some(key) {
+  claim if succeeds and not forgive_slips and sheet_code.read(source, paper.code) is some(key) {
     result.starts_with("{paper.name}: {points_for(paper, key, source)}/{key.size}\n")
+  }
+
+  // Forgiving slips only adds to that, by a point for each answer that's forgiven.
+  claim if succeeds and forgive_slips and sheet_code.read(source, paper.code) is some(key) {
+    added = points_for_slips(paper, blanks_on(key, source), key.size)
+    result.starts_with("{paper.name}: {points_for(paper, key, source) + added}/{key.size}\n")
+  }
+
+  // Each of those answers has its line.
+  claim if succeeds and forgive_slips and sheet_code.read(source, paper.code) is some(key) {
+    every answer in paper.answers {
+      if has_forgiven_slip(paper, answer.number - 1, blanks_on(key, source)) {
+        result.contains("  {answer.number}. \"{answer.text}\" is forgiven (spelling: ")
+      }
+    }
   }
 
   chosen = sheet_code.read(source, paper.code) else fail Problem {
@@ -124,31 +248,28 @@ pub fn report(source: Passage, paper: Paper, forgive_slips: Bool = false) -> Tex
   key = chosen.map(index => source.blanks[index])
   var points = 0, notes = ""
   for at, answer in answers_by_blank(paper, chosen.size) {
-    invariant points == points_for(paper, chosen[..at], source)
-
-    options = key[at].choices
-    typed = answer else ""
-    given = if answer is none { none } else { Phrase.read(typed) }
-    prove earns_point(paper, at + 1, options) == (given is some(phrase) and options.accepts(phrase))
-    if forgive_slips
-        and given is some(phrase)
-        and forgiven_as(phrase, options, key) is some(meant) {
-      points += 1
-      notes.add("  {at + 1}. \"{typed}\" is forgiven (spelling: {meant.text})\n")
-      continue
-    }
-
-    miss = match verdict(options, given) {
-      :right => {
-        points += 1
-        continue
+    invariant points
+      == points_for(paper, chosen[..at], source)
+        + if forgive_slips { points_for_slips(paper, key, at) } else { 0 }
+    invariant every earlier in paper.answers {
+      if forgive_slips
+          and earlier.number <= at
+          and has_forgiven_slip(paper, earlier.number - 1, key) {
+        notes.contains("  {earlier.number}. \"{earlier.text}\" is forgiven (spelling: ")
       }
-      :tempting => "\"{typed}\" is a tempting wrong choice"
-      :wrong => "\"{typed}\" isn't accepted"
-      :unanswered => "no answer"
     }
 
-    notes.add("  {at + 1}. {miss} (key: {options.answer.text})\n")
+    graded = grade(key, at, answer, forgive_slips)
+    prove earns_point(paper, at + 1, key[at].choices)
+      == (answer is some(typed) and is_right(typed, key[at].choices))
+    prove has_forgiven_slip(paper, at, key)
+      == (answer is some(typed) and is_forgiven_text(typed, key[at].choices, key))
+    prove points_for(paper, chosen[..at + 1], source)
+      == points_for(paper, chosen[..at], source) + Int(earns_point(paper, at + 1, key[at].choices))
+    prove points_for_slips(paper, key, at + 1)
+      == points_for_slips(paper, key, at) + Int(has_forgiven_slip(paper, at, key))
+    if graded.has_point { points += 1 }
+    notes.add(graded.line)
   }
 
   "{paper.name}: {points}/{chosen.size}\n{notes}"
