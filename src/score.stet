@@ -187,18 +187,11 @@ pub proof fn same_terms_same_points(source: Passage, paper: Paper, a: [Size], b:
   spec one = blanks_on(a, source)
   spec other = blanks_on(b, source)
   prove every at in 0..a.size { one[at].choices == other[at].choices }
-  prove every word: Phrase {
-    bank.is_bank_word(one, word) == bank.is_bank_word(other, word)
-  }
 
   prove every word: Phrase {
     every at in 0..a.size {
       is_forgiven(word, one[at].choices, one) == is_forgiven(word, other[at].choices, other)
     }
-  }
-
-  prove every at in 0..a.size {
-    has_forgiven_slip(paper, at, one) == has_forgiven_slip(paper, at, other)
   }
 }
 

@@ -126,11 +126,14 @@ pub fn Sheet.new(source: Passage, chosen: [Size]) -> Sheet {
   key = chosen.map(index => source.blanks[index])
   var pieces = List<List<Piece>>()
   for index, paragraph in source.paragraphs {
-    invariant pieces.size == index
+    invariant pieces.size == index  // A list for each paragraph that's done.
+
+    // Those paragraphs match the key.
     invariant every done in 0..index {
       matches_key(pieces[done], source.paragraphs[done].words, done, key)
     }
 
+    // They hide every appearance of their blanks' terms.
     invariant every done in 0..index {
       every number, blank in key {
         if blank.paragraph == done {
