@@ -138,16 +138,21 @@ Proved, for every passage that's accepted, starting from its words and marks:
   their blanks, in order, while the passage is unchanged.
 - **Scores.** A paper is scored exactly when its code is recognized and its numbers fit that sheet,
   with none repeated. The score is one point for each answer that its blank accepts. Sheets with the
-  same terms in the same order give any paper the same score.
+  same terms in the same order give any paper the same score, with or without `--forgive-slips`.
+- **Slips.** Forgiving them adds a point for each forgiven answer and takes none away, and each such
+  answer has a line with its number and what was typed. An answer is forgiven exactly when it's one
+  slip from an accepted one, and isn't itself accepted, one of the blank's wrong choices or a word
+  that could be in the bank. That covers every word that is in the bank.
 
 The proofs are about runs that finish, and don't rule out every crash. These are only tested:
 - **Reading:** both files, splitting text into words, and ignoring case, hyphens and punctuation.
   That decides what counts as an appearance of a term, or as the same answer, in all of the above.
   Refusing a term that's split at the end of a line is only tested too, and so is refusing a passage
-  only when it has a mistake. So are reading a star, and that it changes no word and no blank.
+  only when it has a mistake. So are reading a star, and that it changes no word and no blank,
+  and splitting a word into letters, which decides what counts as a letter in a slip.
 - **Printing:** wrapping lines, the bank's columns, the spelling of a term in the bank and the key,
-  the notes under a key's answers and under a score, and the command line, with which pages it
-  prints.
+  the notes under a key's answers, the lines for misses, the order of the lines under a score and
+  the spelling in a forgiven one, and the command line, with which pages it prints.
 - **The rest of `terms`:** that it's given the same sheets as `make`, which terms it lists and in
   what order, their clashes and giveaways, and printing its lines.
 - **Choosing:** how many blanks fit, how many a sheet has by default, spreading them out, numbering
