@@ -69,20 +69,17 @@ spec fn is_forgiven_text(typed: Str, options: Choices, key: [Blank]) -> Bool {
 // `line` is what the report says about an answer, and is empty if it's right as typed.
 data Grade { has_point: Bool, line: Text = "" }
 
-fn grade(key: [Blank], at: Size, answer: Text?, forgive_slips: Bool) -> Grade {
-  require at < key.size
+fn grade(at: Size, answer: Text?, options: Choices, forgive_slips: Bool, key: [Blank]) -> Grade {
   claim result.has_point
     == (answer is some(typed)
-      and (is_right(typed, key[at].choices)
-        or (forgive_slips and is_forgiven_text(typed, key[at].choices, key))))
-  claim if answer is some(typed) and is_forgiven_text(typed, key[at].choices, key) {
-    not is_right(typed, key[at].choices)
+      and (is_right(typed, options) or (forgive_slips and is_forgiven_text(typed, options, key))))
+  claim if answer is some(typed) and is_forgiven_text(typed, options, key) {
+    not is_right(typed, options)
       and if forgive_slips {
         result.line.starts_with("  {at + 1}. \"{typed}\" is forgiven (spelling: ")
       }
   }
 
-  options = key[at].choices
   typed = answer else ""
   given = if answer is none { none } else { Phrase.read(typed) }
   if forgive_slips and given is some(phrase) and forgiven_as(phrase, options, key) is some(meant) {
@@ -238,7 +235,8 @@ pub fn report(source: Passage, paper: Paper, forgive_slips: Bool = false) -> Tex
     message: "no sheet has the code \"{paper.code}\". It's mistyped, or the passage has changed",
   }
 
-  key = chosen.map(index => source.blanks[index])
+  // Only forgiving needs the whole key, and copying it is slow.
+  key = if forgive_slips { chosen.map(index => source.blanks[index]) } else { List<Blank>() }
   var points = 0, notes = ""
   for at, answer in answers_by_blank(paper, chosen.size) {
     invariant points
@@ -252,13 +250,17 @@ pub fn report(source: Passage, paper: Paper, forgive_slips: Bool = false) -> Tex
       }
     }
 
-    graded = grade(key, at, answer, forgive_slips)
-    prove earns_point(paper, at + 1, key[at].choices)
-      == (answer is some(typed) and is_right(typed, key[at].choices))
-    prove has_forgiven_slip(paper, at, key)
-      == (answer is some(typed) and is_forgiven_text(typed, key[at].choices, key))
+    options = source.blanks[chosen[at]].choices
+    graded = grade(at, answer, options, forgive_slips, key)
+    prove earns_point(paper, at + 1, options)
+      == (answer is some(typed) and is_right(typed, options))
+    prove if forgive_slips {
+      has_forgiven_slip(paper, at, key)
+        == (answer is some(typed) and is_forgiven_text(typed, options, key))
+    }
+
     prove points_for(paper, chosen[..at + 1], source)
-      == points_for(paper, chosen[..at], source) + Int(earns_point(paper, at + 1, key[at].choices))
+      == points_for(paper, chosen[..at], source) + Int(earns_point(paper, at + 1, options))
     prove points_for_slips(paper, key, at + 1)
       == points_for_slips(paper, key, at) + Int(has_forgiven_slip(paper, at, key))
     if graded.has_point { points += 1 }
