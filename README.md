@@ -117,21 +117,22 @@ wrong option or a file that can't be read, and 3 if output was lost.
 
 ## What's proved, and what isn't
 Proved, for every passage that's accepted, starting from its words and marks:
-- **Choices.** Each mark makes a blank, and each blank has a mark. A blank accepts its term, the
-  forms that any of the term's blanks hides and what any of the term's marks names or lists, and
-  nothing else. Its wrong choices are just the listed ones, and none of them is also accepted.
+- **Choices.** Each mark makes a blank, and each blank has a mark. A blank accepts just its term,
+  the forms and answers that you gave for it, and any form that one of the term's blanks hides. Its
+  wrong choices are just the listed ones, and none of them is also accepted.
 - **Gaps.** Each gap's number leads to the term that was there, each answer in the key has a gap,
   and every other word of the passage is unchanged.
-- **Hiding.** Every appearance of a blank's term in its paragraph is hidden, and so are its plurals
-  in -s, -es and -ies, or its singular, and each form that any of its marks names. Plurals of very
-  short words, like "pH", are left out.
+- **Hiding.** Every appearance of a blank's term in its paragraph is hidden, and so are its named
+  forms and its regular plural or singular, as in "clouds", "branches" and "bodies". That goes by
+  spelling alone, so `[leaves]` hides the verb "leave". It leaves out other plurals, like "larvae"
+  and "quizzes", and those of very short words, like "pH".
 - **Planning.** A sheet has as many blanks as were asked for, and no two of them overlap or accept
-  each other's term. The program still checks those two things as it runs, but they can't fail.
+  each other's term.
 - **Stars.** Every sheet has a blank for each term that has a star in any of its marks. Two passages
   with the same blanks give any paper the same points, whatever their stars.
-- **Where a term went.** The sheets that are found for a term are exactly those, of the ones given,
-  that have a blank for it. A sheet's list of blanks is the one that its pages are printed from.
-- **Giveaways.** Searching a paragraph for an answer always finds the words that spell it exactly.
+- **Where a term went.** Among the sheets that it's given, `terms` finds exactly those that have a
+  blank for the term.
+- **Giveaways.** When a paragraph is searched for an answer, the exact answer is never missed.
 - **The bank** has exactly one right word for each blank.
 - **The pages.** Each appearance of a blank's term is printed as a gap of its own, with the number
   that its answer has on the key. The sheet and the key carry the same code, and it leads back to
@@ -139,25 +140,26 @@ Proved, for every passage that's accepted, starting from its words and marks:
 - **Scores.** A paper is scored exactly when its code is recognized and its numbers fit that sheet,
   with none repeated. The score is one point for each answer that its blank accepts. Sheets with the
   same terms in the same order give any paper the same score, with or without `--forgive-slips`.
-- **Slips.** Forgiving them adds a point for each forgiven answer and takes none away, and each such
-  answer has a line with its number and what was typed. An answer is forgiven exactly when it's one
-  slip from an accepted one, and isn't itself accepted, one of the blank's wrong choices or a word
-  that could be in the bank. That covers every word that is in the bank.
+- **Slips.** `--forgive-slips` adds a point for each forgiven answer, and takes none away. Each one
+  gets a line with its number and what was typed. A miss is forgiven exactly when it's one slip from
+  an accepted answer, unless it's one of the blank's wrong choices or could be in the bank. So no
+  word that's in the bank is forgiven.
 
 The proofs are about runs that finish, and don't rule out every crash. These are only tested:
-- **Reading:** both files, splitting text into words, and ignoring case, hyphens and punctuation.
-  That decides what counts as an appearance of a term, or as the same answer, in all of the above.
-  Refusing a term that's split at the end of a line is only tested too, and so is refusing a passage
-  only when it has a mistake. So are reading a star, and that it changes no word and no blank,
-  and splitting a word into letters, which decides what counts as a letter in a slip.
+- **Reading:** both files, splitting text into words and letters, and ignoring case, spaces, hyphens
+  and punctuation. All of the above relies on that, for what counts as an appearance of a term, as
+  the same answer, or as a word that's made of letters alone.
+- **Marks:** that a star is read and changes no word or blank, that a term which is split at the end
+  of a line is refused, and that a passage is refused only when it has a mistake.
 - **Printing:** wrapping lines, the bank's columns, the spelling of a term in the bank and the key,
   the notes under a key's answers, the lines for misses, the order of the lines under a score and
   the spelling in a forgiven one, and the command line, with which pages it prints.
 - **The rest of `terms`:** that it's given the same sheets as `make`, which terms it lists and in
   what order, their clashes and giveaways, and printing its lines.
-- **Choosing:** how many blanks fit, how many a sheet has by default, spreading them out, numbering
-  them in reading order, and which wrong choices go in the bank. So are the paragraph that a starred
-  term is blanked in, and that stars are refused only for the three reasons above.
+- **Choosing:** how many blanks fit, how many a sheet has by default, spreading them out, taking
+  turns, avoiding giveaways, and keeping apart blanks that suggest each other or share an answer
+  other than a term. So are numbering them in reading order, which wrong choices go in the bank,
+  where a starred term is blanked, and that stars are refused only for the three reasons above.
 - **The rest of noticing giveaways:** related words, which paragraphs and answers are searched, and
   leaving out what a blank hides.
 - **Codes that are mistyped, or read after the passage has changed.** It's proved that the blanks
