@@ -74,3 +74,97 @@ These follow the written rules, or fall in a gap that they name, but could hurt 
   makes…" did. So does a word processor's en dash in a typed code. Both are reported.
 - **A number of blanks that would fit can be refused.** That happened in 8 of 400 passages whose
   terms shared many answers.
+
+## 2027-01-07, second review, at 7b9b3b5
+The code hasn't changed since the review above, so its three bugs stand. I read all of the code, and
+tried what that review didn't:
+- about 30 handwritten passages and answer files, with science vocabulary, quotes, lists, footnotes,
+  other encodings and one student's mistake beside another's paper;
+- 2,500 passages with stars and clashes, comparing each of 4 sheets with the best possible one. No
+  starred term was given away needlessly. In 500 more, terms that are marked once all got a turn;
+- 5,000 passages that were edited after printing. New stars, answers, titles and line breaks changed
+  no score. New wording either changed none or was refused, as README.md warns that it can be;
+- 52,251 codes with one character changed, dropped or swapped, all of which were refused;
+- 500 paragraphs of odd characters, all printed in full; a link, a pipe and the same seed again;
+- 2,000 headings, one term marked 2,000 times, and 10,000 sheets. The slowest run took 2 s.
+
+I found five more bugs. Only the second touches a rule that must always hold.
+
+### 1. The verb in a term like "decomposer" isn't noticed
+Run `make PASSAGE --sheets 1` on:
+
+    A [decomposer] decomposes dead leaves. A [hawk] hunts mice.
+
+- **Right:** the sheet asks for "hawk", and `terms` says that "decomposes" is visible. README.md
+  says that a blank is avoided if a related word is nearby. NOTES.md excuses only a different stem,
+  and "condenses" is noticed for `[condensation]`.
+- **Seen:** "A (1)____ decomposes dead leaves." Neither the key nor `terms` warns. Also missed are
+  "produces" for `[producer]`, "consumes" for `[consumer]`, "conducts" for `[conductor]`,
+  "insulates" for `[insulator]`, "dense" for `[density]` and "magnet" for `[magnetism]`. Unlike in
+  bug 2 above, the visible word doesn't contain the term.
+
+### 2. Quotes around part of a term leave it visible, and lose the point
+Run `make PASSAGE --sheets 1` on this, and then score `1. greenhouse effect` with its code:
+
+    Gases cause the ["greenhouse" effect]. The greenhouse effect warms Earth.
+
+- **Right:** both appearances are hidden, since they're the same whole words (rule 2), and the paper
+  gets 1/1. Or else the mark is refused. The bank shouldn't have half of a pair of quotes.
+- **Seen:** `Gases cause the "(1)____. The greenhouse effect warms Earth.`, with no warning. The
+  bank and the key have `greenhouse" effect`. The paper gets 0/1, even with `--forgive-slips`. Curly
+  quotes print the same way, and `[Pacific "Ring of Fire"]` is banked as `Pacific "Ring of Fire`.
+
+### 3. A mistake in one student's name line spoils the paper before it
+In examples/answers.txt, change `Name: Ben` to `Name Ben`, and score it.
+
+- **Right:** `Ada: 9/9`, and Ben's paper is reported. NOTES.md says that a paper with an unreadable
+  line isn't scored, and "The other papers still are."
+- **Seen:** no score at all, but `13: expected an answer like "3. fog"` and `couldn't score 1
+  paper`, though there are two. So it is with `Nmae: Ben`, `Name - Ben` or just `Ben`. Ada also
+  loses her score if Ben puts his code before his name, which is their order on the printed sheet.
+
+### 4. A chance likeness counts as a giveaway, or as a clash
+Run `terms PASSAGE` on each of these:
+
+    Our sun is a [star]. It started to shine long ago. Earth is a [planet].
+    A [comet] is icy. The [moon] is rocky.
+
+    The [*ocean | sea] stores heat. A tilt causes the [*seasons].
+
+- **Right:** "star" takes its turn, and the second passage has sheets with both terms. NOTES.md says
+  that a chance likeness doesn't count as visible, and README.md that only blanks which overlap,
+  share an answer or suggest each other are kept apart.
+- **Seen:** `star: no sheet` and `Visible nearby: "started"`. The second passage is refused, with
+  `"ocean" and "seasons" can't share a sheet`. "terrain" is reported for `[rain]` too, as are
+  "early" for `[ear]`, "evaporate" for `[rate]` and "nucleotide" for `[tide]`.
+
+### 5. A sheet can have a giveaway that it doesn't need
+Run `make PASSAGE` on:
+
+    Air holds [oxygen | gas]. We exhale [carbon dioxide | gas].
+    A [cloud] makes it cloudy. It drops [rain | water].
+    Kettles make [steam | gas | water]. Grass collects [dew | water].
+
+- **Right:** sheet 3 has "oxygen" and "dew", or "carbon dioxide" and "rain", which are new and
+  clean. README.md says that a giveaway is used if it's needed to fill a sheet or to make it differ.
+- **Seen:** it has "cloud", beside "cloudy", and "steam". The key does warn. Of seeds 1 to 100, 64
+  have a giveaway, but only 16 of about 10,000 random sheets had one while a clean set was left.
+
+### For the owner to decide
+These follow the written rules, or fall in a gap that they name, but could hurt a user.
+- **A pasted footnote becomes a blank.** In "Clouds form.[1]", the "1" is a term, and can be asked
+  for and put in the bank with no warning.
+- **Some splits at the end of a line aren't refused.** `[24-` and `hour clock]` make the term "24-
+  hour clock", and "24-hour clock" is marked wrong. Beside `[sea]`, "sea-" and "son" print as
+  "(1)____- son". With a soft hyphen, an unmarked "evapo" and "ration" print as two words.
+- **A term in the same sentence as a starred one may never get a turn.** With "The [*sun] heats the
+  [ocean]." and four other terms, `terms --sheets 4` says `ocean: no sheet`, and gives no reason.
+- **A sheet can repeat while a new set is left.** For "The [sun] is hot. A [cloud] makes it cloudy.
+  Then [rain] makes it rainy.", sheet 3 repeats sheet 1, with a warning, though none has both
+  "cloud" and "rain".
+- **Two spellings of one term can share a sheet.** With `[groundwater]` and `[ground water]`, the
+  bank has both, and each is right for only one of the blanks.
+- **Lists and tables are run together,** as any paragraph is. Terms that begin items like
+  "- [Runoff] flows" can keep their capitals in the bank, which shows where they go.
+- **One byte that isn't UTF-8 stops the whole class being scored,** as in "José" saved as
+  Windows-1252. The message doesn't say which line has it.
