@@ -554,3 +554,35 @@ test "only score takes --forgive-slips, and its help says so" with scenarios {
     expect run_command("score --help").stdout.contains("--forgive-slips")
   })
 }
+
+test "every command refuses quotes around part of a term" with scenarios {
+  with_tool(() => {
+    write_file(
+      "p",
+      "Earth is warm.\nGases cause the [\"greenhouse\" effect]. The greenhouse effect warms it.\n",
+    )
+    write_file("answers", sample_answers)
+    expect run_command(each("make p --sheets 1", "terms p", "score p answers"))
+      == refusal(1, `p:2: there are quotes around only some of the words in: "greenhouse" effect`)
+  })
+}
+
+test "a term is avoided if it's visible with quotes around part of it" with scenarios {
+  with_tool(() => {
+    write_file(
+      "p",
+      """
+        Volcanoes line the ["Ring of Fire"].
+
+        Water enters by [plants' roots].
+
+        Gases cause the [greenhouse effect]. This “greenhouse” effect warms us.
+
+        Plates carry [Earth's crust].
+        """,
+    )
+    expect pages_of("make p --sheets 1 --blanks 3 --only keys") == [
+      "Key to sheet 1    Code: B-SSY0\n\n  1. Ring of Fire\n  2. plants' roots\n  3. Earth's crust\n",
+    ]
+  })
+}
