@@ -1,3 +1,5 @@
+import ./helpers
+
 // Returns the clues to the passage's first blank.
 fn clues_in(text: Str) -> List<Text> {
   source = Passage.read(text)
@@ -44,7 +46,22 @@ test "wherever an answer is broken or joined, it's hidden or else it's a clue" {
   expect clues_in("[{answer}]\n\n{written.replace("- ", "-\n")}") == [written]
 }
 
-test "so is a word that's made from it, however short the addition" {
+test "wherever quotes are put in an answer, it's hidden or else it's a clue" {
+  plain = helpers.each_term()
+  (quoted, is_whole) = helpers.each_quoting(plain)
+  text = "[{plain.join(" ")}] or {quoted.join(" ")}, as in Mars' air."
+  expect Passage.read(text).blanks[0].starts.size == if is_whole { 2 } else { 1 }
+  expect clues_in(text).size == if is_whole { 0 } else { 1 }
+  expect clues_in(text.replace(" or ", "\n\n")).size == 1
+}
+
+test "quotes don't hide another answer or a related word, but an apostrophe isn't a quote" {
+  expect clues_in(`[aquifer | groundwater] is "ground" water`) == [`ground" water`]
+  expect clues_in("[water vapor] or 'watery' vapors") == ["watery' vapors"]
+  expect clues_in("[plant roots] or plants' roots").is_empty()
+}
+
+test "a word that's made from an answer is a clue, however short the addition" {
   (answer, forms) = each(
     ("sun", "sunny sunless sunning"),
     ("ice", "icy iced icing"),
