@@ -46,6 +46,9 @@
 - A soft hyphen that ends a line is refused wherever a hyphen would be. Any other is dropped, like
   the rest of the invisible characters.
 - Outside a mark, a term that's split by hyphens over three lines isn't refused.
+- Quotes are told from apostrophes by what they touch. One with no partner isn't refused, as in
+  `[12" ruler]`, and nor are `[the '90s]` and `[rock 'n' roll]`. A pair that begins or ends outside
+  the brackets is, unless its end could be an apostrophe or a unit, after an "s" or a digit.
 - Only a mark's first `*` is a star, so `[**]` stars the term "*". A term that begins with a `*` and
   has no star can be written in quotes. `[*!fog]` is refused, as `[!fog]` is.
 - Each blank of a term accepts whatever any of them would hide, in any paragraph where the term is

@@ -36,6 +36,11 @@ command refuses the passage and names that line if:
 Any other hyphen at the end of a line is kept, with a space after it, as in "short- and long-term".
 An invisible soft hyphen that ends a line is refused in the same places, and is otherwise dropped.
 
+Quotes can go around a whole term or choice, as in `["Ring of Fire"]`, and aren't part of it. If
+they're around only some of its words, as in `["greenhouse" effect]`, every command refuses the
+passage and names the mark's line. That goes for single and double quotes, straight or curly, but
+not for apostrophes. An unmarked `"greenhouse" effect` isn't hidden, but counts as visible nearby.
+
 ## Making sheets
 `make` prints the sheets and then their keys, each on its own page. Unless you say otherwise, there
 are 3 sheets from seed 1, with half of the blanks that would fit, up to 10.
@@ -150,7 +155,8 @@ The proofs are about runs that finish, and don't rule out every crash. These are
   and punctuation. All of the above relies on that, for what counts as an appearance of a term, as
   the same answer, or as a word that's made of letters alone.
 - **Marks:** that a star is read and changes no word or blank, that a term which is split at the end
-  of a line is refused, and that a passage is refused only when it has a mistake.
+  of a line or partly in quotes is refused, and that a passage is refused only when it has a
+  mistake.
 - **Printing:** wrapping lines, the bank's columns, the spelling of a term in the bank and the key,
   the notes under a key's answers, the lines for misses, the order of the lines under a score and
   the spelling in a forgiven one, and the command line, with which pages it prints.
@@ -160,8 +166,8 @@ The proofs are about runs that finish, and don't rule out every crash. These are
   turns, avoiding giveaways, and keeping apart blanks that suggest each other or share an answer
   other than a term. So are numbering them in reading order, which wrong choices go in the bank,
   where a starred term is blanked, and that stars are refused only for the three reasons above.
-- **The rest of noticing giveaways:** related words, which paragraphs and answers are searched, and
-  leaving out what a blank hides.
+- **The rest of noticing giveaways:** related words, answers that quotes interrupt, which paragraphs
+  and answers are searched, and leaving out what a blank hides.
 - **Codes that are mistyped, or read after the passage has changed.** It's proved that the blanks
   which are found have the code's checksum, but other blanks can have it too (see NOTES.md).
 - **That a seed repeats its sheets.** The compiler does check that the code which makes a batch

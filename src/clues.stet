@@ -1,7 +1,8 @@
 // Notices what would give a blank's answer away: words that stay visible, and other blanks.
 import ./choices { Phrase }
 import ./passage { Blank, Passage }
-import ./words
+import ./quotes { Pair }
+import ./words { Word }
 
 // Longer endings come first, since the first one that fits is removed.
 const endings: List<Text> = [
@@ -69,26 +70,26 @@ fn count_spelling(seen: [Text], letters: Str) -> Size? {
   none
 }
 
-spec fn spells_at(seen: [Text], answer: Phrase, start: Int) -> Bool {
-  0 <= start <= seen.size - answer.keys.size
-    and every i in 0..answer.keys.size { seen[start + i] == answer.keys[i] }
+spec fn spells_at(seen: [Text], answer: [Text], start: Int) -> Bool {
+  0 <= start <= seen.size - answer.size
+    and every i in 0..answer.size { seen[start + i] == answer[i] }
 }
 
 // Returns the start and the end of each run of words from which `answer` can be read.
-fn sightings(seen: [Text], answer: Phrase) -> List<(Size, Size)> {
+fn sightings(seen: [Text], answer: [Text]) -> List<(Size, Size)> {
   // Words that spell the answer exactly are always noticed.
   claim every start in 0..seen.size {
     if spells_at(seen, answer, start) {
-      any run in result { run.0 == start and run.1 == start + answer.keys.size }
+      any run in result { run.0 == start and run.1 == start + answer.size }
     }
   }
 
-  size = answer.keys.size
-  letters = answer.keys.join("")
+  size = answer.size
+  letters = answer.join("")
   var runs = List<(Size, Size)>()
   for start in 0..seen.size {
     rest = seen[start..]
-    if size <= rest.size and every i in 0..size { shows(rest[i], answer.keys[i]) } {
+    if size <= rest.size and every i in 0..size { shows(rest[i], answer[i]) } {
       runs.push((start, start + size))
     } else if count_spelling(rest, letters) is some(count) {
       runs.push((start, start + count))
@@ -96,6 +97,16 @@ fn sightings(seen: [Text], answer: Phrase) -> List<(Size, Size)> {
   }
 
   runs
+}
+
+// Returns the runs that quotes interrupt, from which `answer` can be read without them.
+fn quoted_sightings(written: [Word], pairs: [Pair], answer: [Text]) -> List<(Size, Size)> {
+  if pairs.is_empty() { return [] }
+  kept =
+    List.filled_by(written.size, at => Size(at)).filter(at => not quotes.is_quote(written[at].key))
+  sightings(kept.map(at => written[at].key), answer.filter(key => not quotes.is_quote(key)))
+    .map(((start, end)) => (kept[start], Size(kept[end - 1] + 1)))
+    .filter(((start, end)) => pairs.any(pair => pair.interrupts(start, end)))
 }
 
 // The words `start..end` of a paragraph, which suggest a blank's answer.
@@ -122,9 +133,14 @@ fn nearby_paragraphs(source: Passage, own: Size) -> List<Size> {
 pub fn find(source: Passage, blank: Blank) -> List<Clue> {
   var found = List<Clue>()
   for paragraph in nearby_paragraphs(source, blank.paragraph) {
-    seen = source.paragraphs[paragraph].words.map(word => word.key)
+    written = source.paragraphs[paragraph].words
+    seen = written.map(word => word.key)
+    pairs = quotes.pairs(written)
     for answer in blank.choices.accepted() {
-      for (start, end) in sightings(seen, answer) {
+      var runs = sightings(seen, answer.keys) + quoted_sightings(written, pairs, answer.keys)
+      runs.sort()
+      runs.dedup()
+      for (start, end) in runs {
         if paragraph != blank.paragraph or not hides_any(blank, start, end) {
           found.push(Clue { paragraph, start, end })
         }

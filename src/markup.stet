@@ -3,6 +3,7 @@
 import ./choices { Phrase }
 import ./hyphens { Break }
 import ./lines { Line, Problem }
+import ./quotes
 
 pub data Mark {
   line: Int,
@@ -62,9 +63,11 @@ fn Block.close_mark(edit self, open: OpenMark) {
   for at, part in parts {
     hyphens.check_part(part.text, part.breaks)
     phrase = Phrase.read(part.text) else fail Problem { line, message: "a mark has an empty part" }
+    named_form = if at > 0 and not part.is_wrong { part.named_form() } else { none }
+    quotes.check_part(if named_form is none { part.text } else { part.text.trim()[1..] }, line)
     if part.is_wrong {
       wrong.push(phrase)
-    } else if at > 0 and part.named_form() is some(form) {
+    } else if named_form is some(form) {
       named_forms.push(form)
     } else {
       accepted.push(phrase)
@@ -146,6 +149,7 @@ fn read_block(written: [Line], first_line: Int, is_heading: Bool) -> Block {
   }
 
   if open is some(mark) { fail unclosed(mark) }
+  quotes.check_paragraph(block.text, block.marks)
   block
 }
 
