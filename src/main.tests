@@ -586,3 +586,43 @@ test "a term is avoided if it's visible with quotes around part of it" with scen
     ]
   })
 }
+
+test "a term is avoided if a word with another ending gives it away" with scenarios {
+  with_tool(() => {
+    write_file("p", "A [decomposer] decomposes dead leaves. A [hawk] hunts mice.\n")
+    expect pages_of("make p --sheets 1 --only keys")
+      == ["Key to sheet 1    Code: 2-1SWX\n\n  1. hawk\n"]
+
+    write_file(
+      "p",
+      """
+        Green [producers] produce food. A [conductor] conducts heat.
+
+        Oil is less dense, so its [density] is low. A [larva] eats, as all larvae do.
+
+        An [ion] forms ionic bonds. Rubbing makes [friction], or frictional force.
+
+        A [planet] may have a plant, and [metal] a meter deep.
+        """,
+    )
+    expect run_command("terms p --sheets 1 --blanks 8") == CommandResult {
+      stdout: """
+        producers: sheet 1
+          Visible nearby: "produce" in paragraph 1
+        conductor: sheet 1
+          Visible nearby: "conducts" in paragraph 1
+        density: sheet 1
+          Visible nearby: "dense" in paragraph 2
+        larva: sheet 1
+          Visible nearby: "larvae" in paragraph 2
+        ion: sheet 1
+          Visible nearby: "ionic" in paragraph 3
+        friction: sheet 1
+          Visible nearby: "frictional" in paragraph 3
+        planet: sheet 1
+        metal: sheet 1
+
+        """,
+    }
+  })
+}
