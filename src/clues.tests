@@ -80,6 +80,31 @@ test "a word that's made from an answer is a clue, however short the addition" {
   expect clues_in("a [CD] or two CDs") == ["CDs"]
 }
 
+fn each_ending() -> Text {
+  each("", "e", "es", "s", "ed", "ing", "er", "ers", "or", "ors", "al", "ic", "ity", "ism")
+}
+
+test "any two words with a root of four letters or more give each other away" {
+  root = each("dens", "conduct", "friction", "névé")
+  (answer, seen) = (root + each_ending(), root + each_ending())
+  expect clues_in("[{answer}]\n\n{seen}") == [seen]
+  expect clues_in("[x | heat {answer}] or Heat {seen}") == ["Heat {seen}"]
+}
+
+test "a root of three letters counts only if it's the answer's whole word" {
+  root = each("ion", "été")
+  seen = root + each_ending()
+  expect clues_in("[{root}]\n\n{seen}") == [seen]
+  expect clues_in("[{root}{each("ism", "ors", "or")}] or {root}{each("", "er", "ity")}").is_empty()
+  expect clues_in(each("[He] heal", "[pH] phial", "[CO2] CO2e", "[planet] plant")).is_empty()
+}
+
+test "such words aren't hidden, and their blanks don't clash" {
+  (a, b) = each(("decomposer", "decomposes"), ("density", "dense"), ("ion", "ionic"))
+  expect Passage.read("[{a}] {b}").blanks[0].starts == [0]
+  expect not has_clash("[{a}] [{b}]")
+}
+
 test "what the blank hides isn't a clue, and nor is a chance likeness" {
   expect clues_in("[water vapor | vapor] and more water vapor").is_empty()
   expect clues_in("[rain] on a train, [ice] in service").is_empty()
