@@ -36,8 +36,10 @@
   is refused as a word short. An answer that begins with "=" can be listed in quotes.
 - A key lists a named form once, as the teacher first typed it, and before the other answers.
 - A term isn't hidden inside a longer word ("rainfall", "rainy", "recycled"), or where it's broken
-  up differently ("ground water" for "groundwater"), but it counts as visible. A chance likeness
-  ("drain") doesn't, and nor does the middle of a word ("vapor" in "evaporation").
+  up differently ("ground water" for "groundwater"), but it counts as visible. It doesn't after just
+  any letter ("drain"), or in the middle of a word ("vapor" in "evaporation").
+- Fewer related words make terms clash than count as visible, so `[decomposer]` and `[decomposes]`
+  can share a sheet. A digit isn't one of a root's letters.
 - A term is hidden in its possessive, but the end of "Earth's" or "don't" is never a term.
 - Curly quotes, en dashes, and raised or lowered digits and signs match their keyboard forms, as
   "Cl⁻" does "Cl-". Other symbols, like "½" and "℃", need that form listed as another answer.

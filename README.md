@@ -52,6 +52,11 @@ are 3 sheets from seed 1, with half of the blanks that would fit, up to 10.
   never on the same sheet.
 - A blank is avoided if its answer or a related word is still visible nearby. If it's needed to fill
   a sheet, or to make it differ from the others, the key says what's visible and where.
+- Related words are guessed from their spelling. Among others, two words are related if they're the
+  same once each has lost one of these endings, or none: e, es, s, ed, ing, er, ers, or, ors, al,
+  ic, ity, ism. What's left must have four letters or more, or be the answer's whole word of three.
+  The guess misses some relatives, like "erode" for `[erosion]`, and reports some chance likenesses,
+  like "started" for `[star]`.
 
 ## Starring the terms that matter
 `terms` shows where each term went, so that you needn't read every key. It takes `--sheets`,

@@ -1,4 +1,5 @@
 // Notices what would give a blank's answer away: words that stay visible, and other blanks.
+import unicode
 import ./choices { Phrase }
 import ./passage { Blank, Passage }
 import ./quotes { Pair }
@@ -48,8 +49,27 @@ fn adds_ending(seen: Str, wanted: Str) -> Bool {
   })
 }
 
+// Unlike a stem's, each of these is tried, since "frictional" loses one where "friction" doesn't.
+const family_endings: List<Text> = [
+  "", "e", "es", "s", "ed", "ing", "er", "ers", "or", "ors", "al", "ic", "ity", "ism",
+]
+
+// As "decomposes" does with "decomposer", and "ionic" with "ion".
+fn shares_root(seen: Str, wanted: Str) -> Bool {
+  // A root has three letters or more, and testing those first makes the search far quicker.
+  if not seen.starts_with(wanted.first_bytes(3)) { return false }
+  family_endings.any(ending => {
+    root = wanted.strip_suffix(ending) else return false
+    min_letters = if root == wanted { 3 } else { 4 }
+    seen.strip_prefix(root) is some(rest)
+      and family_endings.has(rest)
+      and root.char_list().count(c => unicode.is_letter(c)) >= min_letters
+  })
+}
+
 fn shows(seen: Str, wanted: Str) -> Bool {
   suggests(seen, wanted)
+    or shares_root(seen, wanted)
     or adds_ending(seen, wanted)
     or (wanted.size >= 4 and short_prefixes.any(prefix => {
       seen.strip_prefix(prefix) is some(root) and suggests(root, wanted)
@@ -89,10 +109,14 @@ fn sightings(seen: [Text], answer: [Text]) -> List<(Size, Size)> {
   var runs = List<(Size, Size)>()
   for start in 0..seen.size {
     rest = seen[start..]
-    if size <= rest.size and every i in 0..size { shows(rest[i], answer[i]) } {
-      runs.push((start, start + size))
-    } else if count_spelling(rest, letters) is some(count) {
+    is_shown = size <= rest.size and every i in 0..size { shows(rest[i], answer[i]) }
+
+    // All of "groundwat er" is reported, though its first part has the answer's root.
+    is_exact = is_shown and rest[..size] == answer
+    if not is_exact and count_spelling(rest, letters) is some(count) {
       runs.push((start, start + count))
+    } else if is_shown {
+      runs.push((start, start + size))
     }
   }
 
