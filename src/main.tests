@@ -626,3 +626,25 @@ test "a term is avoided if a word with another ending gives it away" with scenar
     }
   })
 }
+
+test "a term that's marked in several paragraphs leaves the others their turns" with scenarios {
+  with_tool(() => {
+    text = """
+      All life is made of a [cell].
+
+      Instructions are in the [nucleus].
+
+      A membrane wraps each [cell].
+
+      Proteins are needed.
+
+      A microscope shows a [cell].
+      """
+    write_file("p", text)
+    expect run_command("terms p --sheets 2 --blanks 1")
+      == CommandResult { stdout: "cell: sheet 1\nnucleus: sheet 2\n" }
+
+    write_file("p", text.replace("are needed", "come from a [ribosome]"))
+    expect run_command("terms p --blanks 1 --seed 3").stdout.count(": sheet ") == 3
+  })
+}
