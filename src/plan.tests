@@ -63,6 +63,52 @@ fn planned_paragraphs(text: Str, sheets: Size, count: Size, seed: Int) -> List<L
   )
 }
 
+// Each item is a paragraph, in which that term is marked.
+type Weather = ice | fog | dew | snow | hail | mist
+type Marked = List<Weather> where 1 <= it.size <= 12
+
+// Paragraphs with no mark keep the terms from giving themselves away.
+fn apart(marked: [Weather]) -> Text { marked.map(term => "[{term.name}].").join("\n\nx\n\n") }
+
+// With several blanks, spreading them out can outweigh one turn, but never two.
+test "no term gets ahead while another waits for its first turn" (marked: Marked, seed: Int) {
+  terms = Set.of(marked).keys()
+  count = each(1..=terms.size)
+  var asked = List<Text>()
+  for sheet in planned(apart(marked), terms.size, count, seed) {
+    asked += sheet
+    if terms.all(term => asked.has(term.name)) { return }
+    expect sheet.all(term => asked.count(one => one == term) <= if count == 1 { 1 } else { 2 })
+  }
+
+  panic("some term never had a turn")
+}
+
+test "a term's paragraphs take turns" (marked: Marked, seed: Int) {
+  var uses = List.filled(marked.size, 0)
+  for sheet in planned_paragraphs(apart(marked), 20, 1, seed) {
+    at = sheet[0] / 2
+    expect every other, term in marked { term != marked[at] or uses[other] >= uses[at] }
+    uses[at] += 1
+  }
+}
+
+test "a paragraph that's seldom used doesn't cost its term any turns" (seed: Int) {
+  spoiled = "[ice] is icy.\n\nx\n\n{apart([:ice, :fog, :dew])}"
+  sheets = planned(spoiled, 30, 1, seed)
+  expect sheets.count(sheet => sheet == ["ice"]) == 10
+
+  starred = "[*sun] melts [ice]. {"and so on ".repeat(30)}\n\nx\n\n{apart([:ice, :fog, :dew])}"
+  expect planned(starred, 30, 2, seed).count(sheet => sheet.has("ice")) == 10
+}
+
+// A teacher who has lost a key makes it again from the seed.
+test "each seed keeps its first sheet" {
+  text = apart([:ice, :fog, :ice, :dew, :snow, :fog, :ice, :hail])
+  firsts = List.filled_by(6, seed => planned_paragraphs(text, 1, 1 + seed % 3, seed)[0])
+  expect firsts == [[2], [2, 14], [2, 8, 14], [2], [0, 10], [2, 8, 14]]
+}
+
 test "a starred term isn't given away just to make the sheets differ" (seed: Int) {
   (first, last) = each(("*", ""), ("", "*"))
   text = "A [{first}cloud].\n\nEach cloud.\n\nThe [sun].\n\nOne [{last}cloud]."
