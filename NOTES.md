@@ -79,6 +79,8 @@
   earlier one sooner than give a starred term away.
 - Of two starred terms that clash, "the later one" is the one whose first star comes later. If
   several pairs clash, the message is about the first star that clashes with an earlier one.
+- Spreading blanks out can outweigh one turn. A new set of blanks outweighs any number, and the same
+  term in another paragraph is a new blank, so such a term gets extra turns before a sheet repeats.
 - If no new set of blanks is found, a sheet repeats an earlier one's, with a warning.
 - Asking for more sheets doesn't change the first ones.
 - A paper with a wrong code, an unreadable line or a repeated or unknown number is reported and not

@@ -47,7 +47,9 @@ are 3 sheets from seed 1, with half of the blanks that would fit, up to 10.
 
 - A blank hides its term all through its paragraph under one number, regular plurals and named forms
   included.
-- Blanks are spread out, and terms take turns from sheet to sheet.
+- Blanks are spread out, and terms take turns from sheet to sheet. A turn belongs to the term,
+  whichever paragraph it's blanked in, and a term's paragraphs take turns too. With one blank a
+  sheet, and no star, giveaway or clash, no term has a second turn before each has had one.
 - Blanks that overlap, share an answer or suggest each other, like "water" and "water vapor", are
   never on the same sheet.
 - A blank is avoided if its answer or a related word is still visible nearby. If it's needed to fill

@@ -10,7 +10,7 @@ const own_paragraph_clue_flaw = 4
 
 // Costs decide among blanks with equal flaws.
 const max_crowding_cost = 100  // For being right beside another blank.
-const reuse_cost = 80          // For each earlier sheet that had this blank.
+const reuse_cost = 80          // For each earlier sheet that had this term, or this blank.
 const max_random_cost = 60
 
 const drafts_per_sheet = 12
@@ -20,6 +20,7 @@ data Candidate {
   position: Int,          // How many of the passage's words come before it.
   sentence: (Size, Int),  // Its paragraph, and its sentence there.
   flaws: Int,
+  term: Size,   // The index of its term's first blank.
   star: Size?,  // Its term's index in the planner's stars.
   clashes: List<Size> = [],
   uses: Int = 0,
@@ -87,6 +88,8 @@ fn candidates_of(source: Passage, stars: [Star]) -> List<Candidate> {
       position: source.paragraphs[..blank.paragraph].sum(it => it.words.size) + earlier_words.size,
       sentence: (blank.paragraph, earlier_words.count(word => word.ends_sentence())),
       flaws: clue_flaws(source, index),
+      term: source.blanks[..index].find_where(other => other.term.keys == blank.term.keys)
+        else index,
       star: stars.find_where(star => star.term == blank.term.keys),
     })
 
@@ -234,6 +237,7 @@ pub type Planner {
   fullest: List<Bool>,
   word_count: Int,
   rng: random.Rng,
+  turns: List<Int>,  // How many sheets have had each term, at the index of its first blank.
   earlier_sheets: Set<List<Size>> = Set(),
 }
   claim lists_clashes(@candidates, @blanks)
@@ -258,6 +262,7 @@ pub fn Planner.new(source: Passage, take rng: random.Rng) -> Planner {
   Planner {
     blanks: proof_only(source.blanks),
     fullest: fullest_sheet(candidates, stars.size),
+    turns: List.filled(candidates.size, 0),
     stars,
     candidates,
     word_count,
@@ -275,16 +280,69 @@ data Draft { chosen: List<Size> = [], stars_given_away: Int = 0, flaws: Int = 0,
 fn Draft.with_blank(self, index: Size) -> List<Size> { (@chosen + [index]).sorted() }
 
 // A blank that a draft could still add, and what adding it would cost.
-data Offer { index: Size, cost: Int, crowding: Int = 0, shares_sentence: Bool = false }
+data Offer {
+  index: Size,
+  turns: Int,  // Its term's.
+  random_cost: Int,
+  crowding: Int = 0,
+  shares_sentence: Bool = false,
+}
+
+fn Offer.cost(self, used: Int) -> Int { used * reuse_cost + @random_cost + @crowding }
 
 fn Planner.flaws(self, offer: Offer) -> Int {
   @candidates[offer.index].flaws + if offer.shares_sentence { shared_sentence_flaw } else { 0 }
 }
 
-// The offer with the lowest rank is the best one to add to the draft.
-inline fn Planner.rank(self, offer: Offer, draft: Draft, is_last: Bool) -> (Bool, Int, Int) {
+// The offer with the lowest rank is the best one to add to the draft. `used` counts its term's
+// turns when a term is being chosen, and the blank's own when it's one of that term's paragraphs.
+inline fn Planner.rank(
+  self,
+  offer: Offer,
+  used: Int,
+  draft: Draft,
+  is_last: Bool,
+) -> (Bool, Int, Int) {
   repeats = is_last and @earlier_sheets.has(draft.with_blank(offer.index))
-  (repeats, @flaws(offer), offer.cost + offer.crowding)
+  (repeats, @flaws(offer), offer.cost(used))
+}
+
+// Says whether the blank would neither clash nor share a sentence with one of the draft's.
+fn Planner.is_clear_of(self, draft: Draft, index: Size) -> Bool {
+  draft.chosen.all(chosen => {
+    other = @candidates[chosen]
+    other.sentence != @candidates[index].sentence and not other.clashes.has(index)
+  })
+}
+
+// How many more sheets have had this blank than another of its term's that would do as well.
+fn Planner.lead(self, own: Candidate, draft: Draft) -> Int {
+  var least = own.uses
+  for index in own.clashes {  // A term's blanks all clash with each other.
+    other = @candidates[index]
+    is_behind = other.term == own.term and other.flaws == own.flaws and other.uses < least
+    if is_behind and @is_clear_of(draft, index) { least = other.uses }
+  }
+
+  own.uses - least
+}
+
+// Chooses a term, and then one of its paragraphs. Returns that offer's position.
+fn Planner.best_offer(self, offers: [Offer], draft: Draft, is_last: Bool) -> Int? {
+  var best = try offers.find_min_by(offer => @rank(offer, offer.turns, draft, is_last))
+
+  // A blank with no clashes is its term's only one, and most are.
+  if @candidates[offers[best].index].clashes.is_empty() { return best }
+  for at, offer in offers {
+    other = @candidates[offer.index]
+    own = @candidates[offers[best].index]
+    if other.term != own.term { continue }
+    if @rank(offer, other.uses, draft, is_last) < @rank(offers[best], own.uses, draft, is_last) {
+      best = at
+    }
+  }
+
+  best
 }
 
 // Adds the best blank of each starred term, and then the best that's left, again and again. It
@@ -311,7 +369,11 @@ fn Planner.draft(edit self, count: Size, keeps_to_fullest: Bool) -> Draft? {
     }
 
     if keeps_to_fullest and not @fullest[index] { continue }
-    offers.push(Offer { index, cost: candidate.uses * reuse_cost + @rng.below(max_random_cost) })
+    offers.push(Offer {
+      index,
+      turns: @turns[candidate.term],
+      random_cost: @rng.below(max_random_cost),
+    })
   }
 
   while draft.chosen.size < count {
@@ -347,18 +409,23 @@ fn Planner.draft(edit self, count: Size, keeps_to_fullest: Bool) -> Draft? {
     best = try if star < @stars.size {
       offers.find_min_by(offer => {
         candidate = @candidates[offer.index]
-        (candidate.star != star, candidate.gives_star_away(), @rank(offer, draft, is_last))
+        (
+          candidate.star != star,
+          candidate.gives_star_away(),
+          @rank(offer, candidate.uses, draft, is_last),
+        )
       })
     } else {
-      offers.find_min_by(offer => @rank(offer, draft, is_last))
+      @best_offer(offers, draft, is_last)
     }
 
     taken = offers.swap_remove(best)
-    draft.chosen.push(taken.index)
-    draft.flaws += @flaws(taken)
-    draft.cost += taken.cost + taken.crowding
-
     added = @candidates[taken.index]
+
+    // Drafts may put a term in different paragraphs, so one that's out of turn costs more.
+    draft.cost += taken.cost(taken.turns + @lead(added, draft))
+    draft.flaws += @flaws(taken)
+    draft.chosen.push(taken.index)
     if added.gives_star_away() { draft.stars_given_away += 1 }
     offers.retain(offer => not added.clashes.has(offer.index))
     even_spacing = @word_count.ceil_div(count)
@@ -396,7 +463,11 @@ pub fn Planner.next_sheet(edit self, count: Size) -> List<Size> {
   best = drafts.min_by(
     draft => (draft.stars_given_away, @earlier_sheets.has(draft.chosen), draft.flaws, draft.cost)
   ) else panic("a draft from the fullest sheet never runs out")
-  for index in best.chosen { @candidates[index].uses += 1 }
+  for index in best.chosen {
+    @candidates[index].uses += 1
+    @turns[@candidates[index].term] += 1
+  }
+
   @earlier_sheets.add(best.chosen)
   best.chosen
 }
