@@ -648,3 +648,42 @@ test "a term that's marked in several paragraphs leaves the others their turns" 
     expect run_command("terms p --blanks 1 --seed 3").stdout.count(": sheet ") == 3
   })
 }
+
+test "Ada is scored though Ben's paper begins with a mistake" with scenarios {
+  with_tool(() => {
+    start = each("Name Ben\nCode: sjn1-v5yf", "Code: sjn1-v5yf\nName: Ben")
+    write_file("answers", sample_answers.replace("Name: Ben\nCode: sjn1-v5yf", start))
+    ran = run_command("score water answers")
+    expect ran.exit_code == 1 and ran.stdout == "Ada: 9/9\n"
+    expect ran.stderr.lines() == [
+      `worksheets: answers:13: expected a line like "Name: Ada"`,
+      "worksheets: couldn't score 1 paper",
+    ]
+  })
+}
+
+test "such a paper is reported once, and its answers are nobody else's" with scenarios {
+  with_tool(() => {
+    sentences: List<Text> = ["A low cloud is [fog].", "Frozen water is [ice]."]
+    (code, answers) = ("Code: 3-NRPQ", "1. fog\n2. ice")
+    no_colon: List<Text> = [
+      "Name: Ada\n{code}\n1. fog\n",
+      "Name Ben\n{code}\n2. ice\n",
+      "Name: Cy\n{code}\n{answers}\n",
+    ]
+    first = score_class(sentences, no_colon, option: "")
+    expect first.exit_code == 1 and first.stderr.starts_with("worksheets: a:5: ")
+    expect first.stdout == "Ada: 1/2\n  2. no answer (key: ice)\nCy: 2/2\n"
+
+    code_first: List<Text> = [
+      "Name: Ada\n{code}\n{answers}",
+      "{code}\nName: Ben\n{answers}",
+      "Name: Cy\n{code}\n{answers}",
+      code,
+      "Name: Di\n{code}\n{answers}\n",
+    ]
+    second = score_class(sentences, code_first, option: "")
+    expect second.exit_code == 1 and second.stderr.ends_with("couldn't score 2 papers\n")
+    expect second.stdout == "Ada: 2/2\nCy: 2/2\nDi: 2/2\n"
+  })
+}
