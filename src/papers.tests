@@ -55,6 +55,63 @@ test "a mistake spoils only its own paper" {
   expect outline("Name:\nCode: x\nName: B\nCode: z") == ["line 1", "B z"]
 }
 
+// The ways that a student might begin a paper, with # for their number.
+table Top     | text: Str {
+  right       | "Name: S#\nCode: C#"
+  no_colon    | "Name S#\nCode: C#"
+  misspelled  | "Nmae: S#\n\nCode: C#"
+  bare_name   | "S#\nCode: C#"
+  empty_name  | "Name:\nCode: C#"
+  no_name     | "Code: C#"
+  code_first  | "Code: C#\n\nName: S#"
+  no_code     | "Name: S#"
+  broken_code | "Name: S#\nCode C#"
+}
+
+test "however the others begin their papers, a student gets just their own answers" (
+  tops: List<Top>,
+) {
+  var text = "", expected = List<Text>()
+  for student, top in [Top.right] + tops {
+    own = "S{student} C{student} 1=A{student} 2=B{student}"
+    expected.push(if top == :right { own } else { "line {text.count("\n") + 1}" })
+    text.add("{top.text.replace("#", "{student}")}\n1. A{student}\n2. B{student}\n")
+  }
+
+  expect outline(text) == expected
+}
+
+type Kind = name | code | answer | other
+
+test "in any file, an answer goes with the last code above it, and no sound paper is lost" (
+  kinds: List<Kind>,
+) {
+  typed = List.filled_by(kinds.size, at => match kinds[at] {
+    :name => "Name: S{at}"
+    :code => "Code: C{at}"
+    :answer => "{at}. fog"
+    :other => "fog"
+  })
+
+  found = read(typed.join("\n")).filter_map(entry => if entry is :paper(one) { one } else { none })
+  for paper in found {
+    for answer in paper.answers {
+      above = kinds[..answer.number].find_last_where(kind => kind == :code)
+      expect above is some(at) and paper.code == "C{at}" and paper.name == "S{at - 1}"
+    }
+  }
+
+  // A sound paper has a name, a code, and only answers up to the next name or the end.
+  for at in 0..kinds.size - 1 {
+    if kinds[at] != :name or kinds[at + 1] != :code { continue }
+    rest = kinds[at + 2..]
+    body = rest[..(rest.find(:name) else rest.size)]
+    if body.all(kind => kind == :answer) {
+      expect found.any(paper => paper.name == "S{at}" and paper.answers.size == body.size)
+    }
+  }
+}
+
 test "a code that's out of place is never given to another student" {
   expect outline("Code: x\nName: A\n1. a\nCode: y\nName: B\n1. b") == ["line 1", "line 2", "line 5"]
   expect outline("Name: A\n1. a\nCode: x\nName: B\n1. b\nCode: y") == ["line 1", "line 4"]
