@@ -17,7 +17,8 @@
 3. No wrong choice is also an accepted answer for the same blank, even if slips are forgiven.
 4. The word bank has exactly one right word for each blank, even if slips are forgiven.
 5. A student gets a point for each accepted answer, and with `--forgive-slips` for each forgiven
-   one, and for nothing else. A student is never scored against another sheet's key.
+   one, and for nothing else. A student is never scored against another sheet's key: each answer is
+   scored against the last code above it, or not at all.
 6. The same passage, seed and options always give the same sheets.
 7. A passage's sheets with the same terms in the same order give any paper the same score.
 8. Every sheet has a blank for each starred term, or nothing is printed.
@@ -85,6 +86,10 @@
 - Asking for more sheets doesn't change the first ones.
 - A paper with a wrong code, an unreadable line or a repeated or unknown number is reported and not
   scored. The other papers still are. A missing answer just loses its point.
+- A `Code:` line begins a new paper only if the one before has an answer. So `Name Ben` still spoils
+  a paper with no answers, and a code before the file's first name is reported as a paper by itself.
+- An unreadable last answer, like `3 - 40`, goes with the next paper if that begins with its code.
+  Its own paper is then scored without it.
 - For a slip, a hyphen or an apostrophe ends a word, so "run-off" and "Moon's" have no word of five
   letters. An accent is part of its letter, so "naive" is one slip from "naïve". "ß" counts as "ss".
 - A slip is forgiven even if it's as near to a wrong choice, as "nitrte" is for

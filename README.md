@@ -98,6 +98,12 @@ Each sheet has a code, so scoring doesn't need the seed. Put all of the students
     1. sun
     2. evaporation
 
+A `Name:` line begins a paper, and its `Code:` line has to come next. A `Code:` line that comes
+after a paper's answers begins the next paper too, together with the line before it if that's not an
+answer, like `Name Ben`. A `Name:` line right after such a code belongs to the same paper, unless it
+has a code of its own next. That paper isn't scored, and is reported once, at its first line. The
+papers around it are still scored. Blank lines don't count.
+
 Case, extra spaces, a hyphen in place of a space and final punctuation don't matter, but spelling
 does, so "run-off" isn't "runoff" unless you list it. You can add an accepted answer to the passage
 and score again. Adding or removing marks or paragraph breaks can make old codes stop working. So

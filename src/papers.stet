@@ -67,16 +67,44 @@ fn read_paper(written: [Line]) -> Paper {
   Paper { name, code, code_line: written[1].number, answers }
 }
 
+fn Line.is_name(self) -> Bool { @field("name") is not none }
+fn Line.is_code(self) -> Bool { @field("code") is not none }
+
+// Returns where each paper begins. A code that comes after some answers begins one, as a name does,
+// so that a mistake in a student's first lines stays out of the paper before.
+fn paper_starts(written: [Line]) -> List<Size> {
+  var starts = List<Size>(), has_answers = false
+  var stray_code: Size? = none
+  for at, line in written {
+    if has_answers and line.is_code() {
+      // A line before it that isn't an answer was probably meant to be the name.
+      starts.push(if written[at - 1].answer() is none { at - 1 } else { at })
+      stray_code = at
+      has_answers = false
+    } else if at == 0 or line.is_name() {
+      has_own_code = written.get(at + 1) is some(next) and next.is_code()
+      if stray_code != at - 1 or has_own_code { starts.push(at) }
+      has_answers = false
+    }
+
+    has_answers = has_answers or line.answer() is not none
+  }
+
+  starts
+}
+
 pub fn read(text: Str) -> List<Entry> {
-  var groups = List<List<Line>>()
+  var written = List<Line>()
   for index, typed in lines.split(text) {
     if typed.text.is_empty() { continue }
 
     // What students type is printed in the report, so it mustn't be able to control a terminal.
-    line = Line { number: index + 1, text: printf.replace_control_chars(typed.text) }
-    if groups.is_empty() or line.field("name") is not none { groups.push([]) }
-    groups[groups.size - 1].push(line)
+    written.push(Line { number: index + 1, text: printf.replace_control_chars(typed.text) })
   }
 
-  groups.map(group => Entry.paper(read_paper(group)) catch problem { :unreadable(problem) })
+  starts = paper_starts(written)
+  List.filled_by(starts.size, at => {
+    own = written[starts[at]..(starts.get(at + 1) else written.size)]
+    Entry.paper(read_paper(own)) catch problem { :unreadable(problem) }
+  })
 }

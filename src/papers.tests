@@ -113,8 +113,17 @@ test "in any file, an answer goes with the last code above it, and no sound pape
 }
 
 test "a code that's out of place is never given to another student" {
-  expect outline("Code: x\nName: A\n1. a\nCode: y\nName: B\n1. b") == ["line 1", "line 2", "line 5"]
-  expect outline("Name: A\n1. a\nCode: x\nName: B\n1. b\nCode: y") == ["line 1", "line 4"]
+  expect outline("Code: x\nName: A\n1. a\nCode: y\nName: B\n1. b") == ["line 1", "line 2", "line 4"]
+  expect outline("Name: A\n1. a\nCode: x\nName: B\n1. b\nCode: y") == ["line 1", "line 3", "line 6"]
+}
+
+test "a name after a stray code begins a paper if it has a code of its own" {
+  expect outline("Name: A\nCode: x\n1. a\nCode: y\nName: B\nCode: z\n1. b")
+    == ["A x 1=a", "line 4", "B z 1=b"]
+}
+
+test "a stray code takes only one line with it" {
+  expect outline("Name: A\nCode: x\n1. a\nfog\nName B\nCode: y\n1. b") == ["line 4", "line 5"]
 }
 
 expect outline("Name: A\u{1b}[2J\nCode: x") == ["A\u{fffd}[2J x"]
