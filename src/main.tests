@@ -687,3 +687,41 @@ test "such a paper is reported once, and its answers are nobody else's" with sce
     expect second.stdout == "Ada: 2/2\nCy: 2/2\nDi: 2/2\n"
   })
 }
+
+test "spaces beside a hyphen don't lose the point, but a minus sign still counts" with scenarios {
+  with_tool(() => {
+    sentences: List<Text> = [
+      "Streams carry [runoff | run-off].",
+      "Bones hold [carbon-14].",
+      "Air cools to the [dew point | !boiling point].",
+      "The count is [about 5].",
+    ]
+    class: List<Text> = [
+      "Name: Ada\nCode: F-HDWR\n1. run - off\n2. carbon - 14\n3. dew- point\n4. about -5\n",
+      "Name: Ben\nCode: F-HDWR\n1. run -off\n2. carbon- 14\n3. dew - piont\n4. about 5\n",
+      "Name: Cy\nCode: F-HDWR\n1. run-off\n2. carbon -14\n3. boiling - point\n4. about 5\n",
+    ]
+    expect score_class(sentences, class) == CommandResult {
+      stdout: """
+        Ada: 3/4
+          4. "about -5" isn't accepted (key: about 5)
+        Ben: 4/4
+          3. "dew - piont" is forgiven (spelling: dew point)
+        Cy: 2/4
+          2. "carbon -14" isn't accepted (key: carbon-14)
+          3. "boiling - point" is a tempting wrong choice (key: dew point)
+
+        """,
+    }
+
+    expect score_class(sentences, class[..2], option: "") == CommandResult {
+      stdout: """
+        Ada: 3/4
+          4. "about -5" isn't accepted (key: about 5)
+        Ben: 3/4
+          3. "dew - piont" isn't accepted (key: dew point)
+
+        """,
+    }
+  })
+}
