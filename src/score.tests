@@ -71,12 +71,14 @@ test "a code that's mistyped as the same term's in another paragraph gives the s
 }
 
 // Scores answers to a sheet that has the passage's first blanks, one for each answer.
-fn forgiving(text: Str, typed: [Str]) -> Text {
+fn graded(text: Str, typed: [Str], forgive_slips: Bool) -> Text {
   source = Passage.read(text)
   answers = List.filled_by(typed.size, at => Answer { line: 3, number: at + 1, text: typed[at] })
   code = sheet_code.write(source, List.filled_by(typed.size, at => Size(at)))
-  report(source, Paper { name: "Ada", code, code_line: 2, answers }, forgive_slips: true)
+  report(source, Paper { name: "Ada", code, code_line: 2, answers }, forgive_slips)
 }
+
+fn forgiving(text: Str, typed: [Str]) -> Text { graded(text, typed, forgive_slips: true) }
 
 test "a forgiven answer earns its point, and has a line among the misses" {
   text = "[frost | !sleet] [water vapor] [cloud] [glacier] [runoff]"
@@ -130,4 +132,70 @@ test "but a word is forgiven if it can't be in this sheet's bank" {
 
   expect forgiving(text, ["nitrite", "salt", "sand"])
     == "Ada: 3/3\n  1. \"nitrite\" is forgiven (spelling: nitrate)\n"
+}
+
+// A word processor makes an en dash of a hyphen that has spaces around it.
+fn each_spaced_hyphen() -> Text { each("-", " - ", "- ", " -", "  -  ", " – ", "\u{2010} ") }
+
+test "spaces beside the hyphens between words change nothing but what's quoted" {
+  text = "[body of water | run-off-2 | 10-20 years | !body of ice]"
+  (a, b, c) = each(
+    ("body", "of", "water"),
+    ("Body", "of", "watter."),
+    ("body", "of", "ice"),
+    ("body", "of", "fog"),
+    ("run", "off", "2"),
+    ("10", "20", "years"),
+  )
+
+  (first, second) = (each_spaced_hyphen(), each_spaced_hyphen())
+  (typed, plain) = ("{a}{first}{b}{second}{c}", "{a}-{b}-{c}")
+  forgive_slips = each(false, true)
+  expect graded(text, [typed], forgive_slips)
+    == if second == " -" and c == "2" {
+      "Ada: 0/1\n  1. \"{typed}\" isn't accepted (key: body of water)\n"
+    } else {
+      graded(text, [plain], forgive_slips).replace(plain, typed)
+    }
+}
+
+test "a minus sign, a charge or a dash that isn't between words still counts" {
+  (term, typed) = each(
+    ("about 5", "about -5"),
+    ("about 5", "about −5"),
+    ("about .5", "about -.5"),
+    ("40", "- 40"),
+    ("10 20", "10 - 20"),
+    ("Cl", "Cl -"),
+    ("Cl ion", "Cl⁻ ion"),
+    ("run-off", "run - - off"),
+    ("runoff", "run - off"),
+  )
+
+  expect graded("[{term}]", [typed], each(false, true)).starts_with("Ada: 0/1\n")
+}
+
+test "an answer that matches a choice as it's typed is judged as it's typed" {
+  forgive_slips = each(false, true)
+  expect graded("[x - y | !x-y]", ["x - y"], forgive_slips) == "Ada: 1/1\n"
+  expect graded("[x-y | !x - y] [z | x - y]", ["x - y", "z"], forgive_slips)
+    == "Ada: 1/2\n  1. \"x - y\" is a tempting wrong choice (key: x-y)\n"
+}
+
+test "a slip for an answer that has a spaced hyphen is forgiven as it's typed" {
+  text = each("[acid - water]", "[acid - water | !acid-watter]")
+  expect forgiving(text, ["acid - watter"])
+    == "Ada: 1/1\n  1. \"acid - watter\" is forgiven (spelling: acid - water)\n"
+}
+
+test "spaces don't make a word from the bank right for a second blank" {
+  (other, typed) = each(
+    ("[dew - point]", "dew - point"),
+    ("[ice | !dew - point]", "dew - point"),
+    ("[ice | !dew - piont]", "dew - piont"),
+    ("[ice | !dew piont]", "dew - piont"),
+  )
+
+  expect graded("[frost | dew point] {other}", [typed, ""], each(false, true))
+    .starts_with("Ada: 0/2\n")
 }
