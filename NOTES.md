@@ -1,14 +1,9 @@
 # Notes
 
 ## Open questions about the spec
-- **Is a blank's own wrong choice forgiven, if it's one slip from an accepted answer?** Taken here
-  as no, since rule 3 outranks the ticket. For `[nitrate | !nitrite]`, "nitrite" is still a tempting
-  wrong choice with `--forgive-slips`.
-- **Is another word from the bank forgiven?** Taken here as no, since that would give the blank two
-  right words, against rule 4. If a sheet asks for both "nitrate" and "nitrite", a student who swaps
-  them gets neither point. A code doesn't say which wrong choices were picked for the bank, so this
-  covers each one that could have been: any that's listed for a blank on the sheet, unless a blank
-  there accepts it.
+- **Is a word from the bank read again, without the spaces beside its hyphens?** Taken here as no,
+  since that could give a blank two right words, against rule 4. On a sheet with `[dew point]` and
+  `[ice | !dew - point]`, "dew - point" earns no point for the first.
 
 ## Rules that must always hold
 1. Every key matches its own sheet, blank for blank.
@@ -94,6 +89,12 @@
   letters. An accent is part of its letter, so "naive" is one slip from "naïve". "ß" counts as "ss".
 - A slip is forgiven even if it's as near to a wrong choice, as "nitrte" is for
   `[nitrate | !nitrite]`. So is a real word that isn't a wrong choice or one for the bank.
+- A code doesn't say which wrong choices were picked for the bank. So a word "could be in the bank"
+  if it's a blank's term, or a wrong choice for a blank on the sheet that no blank there accepts.
+- An answer that's one slip away as it's typed stays forgiven, as "acid - watter" does for
+  `[acid - water]`, unless reading it again makes it right.
+- Spaces are dropped beside an en dash or a minus sign as they are beside a hyphen, but not beside a
+  raised or lowered one, so "Cl⁻ ion" isn't "Cl ion".
 - An answer's number can be followed by any of `.`, `)` and `:`, or by a dash and a space. `3 - 40`
   is an unreadable line, since the dash might be a minus sign.
 - Blanks are numbered by where their terms first appear, marked or not, so new wording can reorder

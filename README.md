@@ -110,6 +110,11 @@ and score again. Adding or removing marks or paragraph breaks can make old codes
 can new wording or a newly named form, if any paragraph used a term before marking it when the
 sheets were printed. Keep the passage that you printed from.
 
+An answer that matches none of its blank's choices is read again, without the spaces beside any
+hyphen that's between two words. So "run - off" is judged as "run-off", unless "run - off" could
+itself be in the sheet's bank. A hyphen after a space and right before a digit is a minus sign, so
+"about -5" isn't "about 5". The report always quotes what was typed.
+
 If you aren't grading spelling, add `--forgive-slips`. An answer that's one slip away from an
 accepted one then earns its point, and gets a line with the right spelling.
 
@@ -156,17 +161,20 @@ Proved, for every passage that's accepted, starting from its words and marks:
   that its answer has on the key. The sheet and the key carry the same code, and it leads back to
   their blanks, in order, while the passage is unchanged.
 - **Scores.** A paper is scored exactly when its code is recognized and its numbers fit that sheet,
-  with none repeated. The score is one point for each answer that its blank accepts. Sheets with the
-  same terms in the same order give any paper the same score, with or without `--forgive-slips`.
+  with none repeated. The score is one point for each answer that its blank accepts, as it's typed
+  or when it's read again. Reading it again never costs a point, and never earns one for a wrong
+  choice of that blank or a word from the bank. Sheets with the same terms in the same order give
+  any paper the same score, with or without `--forgive-slips`.
 - **Slips.** `--forgive-slips` adds a point for each forgiven answer, and takes none away. Each one
   gets a line with its number and what was typed. A miss is forgiven exactly when it's one slip from
   an accepted answer, unless it's one of the blank's wrong choices or could be in the bank. So no
-  word that's in the bank is forgiven.
+  word that's in the bank is forgiven. That's tried as it's typed, and then as it's read again.
 
 The proofs are about runs that finish, and don't rule out every crash. These are only tested:
-- **Reading:** both files, splitting text into words and letters, and ignoring case, spaces, hyphens
-  and punctuation. All of the above relies on that, for what counts as an appearance of a term, as
-  the same answer, or as a word that's made of letters alone.
+- **Reading:** both files, telling papers apart, splitting text into words and letters, ignoring
+  case, spaces, hyphens and punctuation, and which spaces go when an answer is read again. All of
+  the above relies on that, for what counts as an appearance of a term, as the same answer, or as a
+  word that's made of letters alone.
 - **Marks:** that a star is read and changes no word or blank, that a term which is split at the end
   of a line or partly in quotes is refused, and that a passage is refused only when it has a
   mistake.

@@ -19,6 +19,12 @@ pub fn Phrase.of_words(written: [Word]) -> Phrase? {
 
 pub fn Phrase.read(text: Str) -> Phrase? { Phrase.of_words(words.split(text)) }
 
+// Reads "run - off" as "run-off". Returns none if there's no hyphen, as in most answers.
+pub fn Phrase.read_closed_up(text: Str) -> Phrase? {
+  if not text.chars.any(c => words.is_hyphen(c)) { return none }
+  Phrase.read(words.close_up_hyphens(text))
+}
+
 pub fn Phrase.lowercase(self) -> Phrase { Phrase { text: unicode.lower(@text), keys: @keys } }
 
 pub fn Phrase.is_among(self, phrases: [Phrase]) -> Bool {

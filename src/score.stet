@@ -35,8 +35,9 @@ spec fn is_forgiven(given: Phrase, options: Choices, key: [Blank]) -> Bool {
 
 // Returns the first accepted answer that `given` is a slip for, if it's forgiven. A tempting wrong
 // choice isn't, and nor is a word from the bank, which would give this blank two right words.
-fn forgiven_as(given: Phrase, options: Choices, key: [Blank]) -> Phrase? {
-  claim (result is not none) == is_forgiven(given, options, key)
+fn forgiven_as(given: Phrase, options: Choices, source: Passage, chosen: [Size]) -> Phrase? {
+  proved require every index in chosen { index < source.blanks.size }
+  claim (result is not none) == is_forgiven(given, options, blanks_on(chosen, source))
   claim if result is some(meant) {
     any at, one in [options.answer] + options.others {
       one == meant
@@ -49,40 +50,104 @@ fn forgiven_as(given: Phrase, options: Choices, key: [Blank]) -> Phrase? {
 
   // Copying one of the blank's wrong choices, or any blank's answer, is never forgiven.
   claim if given.is_among(options.wrong) { result is none }
-  claim every blank in key {
+  claim every blank in blanks_on(chosen, source) {
     if given.keys == blank.choices.answer.keys { result is none }
   }
 
   if verdict(options, given) != :wrong { return none }
   meant = try options.accepted().first_where(one => slips.is_slip(given, one))
-  if bank.could_offer(key, given) { none } else { meant }
+  if bank.could_offer(source, chosen, given) { none } else { meant }
 }
 
-spec fn is_right(typed: Str, options: Choices) -> Bool {
-  Phrase.read(typed) is some(given) and options.accepts(given)
+// An answer is read again, without the spaces beside its hyphens, if it's none of the blank's
+// choices. A word from the bank isn't, since that could give this blank two right words.
+spec fn is_read_again(given: Phrase, options: Choices, key: [Blank]) -> Bool {
+  not options.accepts(given)
+    and not given.is_among(options.wrong)
+    and not bank.is_bank_word(key, given)
+}
+
+spec fn is_right(typed: Str, options: Choices, key: [Blank]) -> Bool {
+  opaque
+  Phrase.read(typed) is some(given)
+    and (options.accepts(given)
+      or (is_read_again(given, options, key)
+        and Phrase.read_closed_up(typed) is some(again)
+        and options.accepts(again)))
 }
 
 spec fn is_forgiven_text(typed: Str, options: Choices, key: [Blank]) -> Bool {
-  Phrase.read(typed) is some(given) and is_forgiven(given, options, key)
+  opaque
+  not is_right(typed, options, key)
+    and Phrase.read(typed) is some(given)
+    and (is_forgiven(given, options, key)
+      or (is_read_again(given, options, key)
+        and Phrase.read_closed_up(typed) is some(again)
+        and is_forgiven(again, options, key)))
 }
 
-// `line` is what the report says about an answer, and is empty if it's right as typed.
+// Returns the reading of an answer that's to be judged.
+fn reading(
+  typed: Str,
+  options: Choices,
+  forgive_slips: Bool,
+  source: Passage,
+  chosen: [Size],
+) -> Phrase? {
+  proved require every index in chosen { index < source.blanks.size }
+  spec key = blanks_on(chosen, source)
+  claim is_right(typed, options, key) == (result is some(judged) and options.accepts(judged))
+  claim if forgive_slips {
+    is_forgiven_text(typed, options, key)
+      == (result is some(judged) and is_forgiven(judged, options, key))
+  }
+
+  given = try Phrase.read(typed)
+  if verdict(options, given) != :wrong { return given }
+  again = Phrase.read_closed_up(typed) else return given
+  if bank.could_offer(source, chosen, given) { return given }
+  if options.accepts(again) { return again }
+
+  // A slip for an answer that has its own spaces, like "acid - base", is only one as it's typed.
+  is_slip = forgive_slips and forgiven_as(given, options, source, chosen) is not none
+  if is_slip { given } else { again }
+}
+
+// `line` is what the report says about an answer, and is empty if it's right.
 data Grade { has_point: Bool, line: Text = "" }
 
-fn grade(at: Size, answer: Text?, options: Choices, forgive_slips: Bool, key: [Blank]) -> Grade {
+fn grade(at: Size, answer: Text?, forgive_slips: Bool, source: Passage, chosen: [Size]) -> Grade {
+  proved require at < chosen.size and every index in chosen { index < source.blanks.size }
+  spec key = blanks_on(chosen, source)
+  spec own = key[at].choices
   claim result.has_point
     == (answer is some(typed)
-      and (is_right(typed, options) or (forgive_slips and is_forgiven_text(typed, options, key))))
-  claim if answer is some(typed) and is_forgiven_text(typed, options, key) {
-    not is_right(typed, options)
+      and (is_right(typed, own, key) or (forgive_slips and is_forgiven_text(typed, own, key))))
+  claim if answer is some(typed) and is_forgiven_text(typed, own, key) {
+    not is_right(typed, own, key)
       and if forgive_slips {
         result.line.starts_with("  {at + 1}. \"{typed}\" is forgiven (spelling: ")
       }
   }
 
+  // Reading an answer again never costs a point. Nor does it earn one for a wrong choice, or for a
+  // word from the bank that the blank doesn't accept.
+  claim if answer is some(typed) and Phrase.read(typed) is some(first) {
+    if own.accepts(first) or (forgive_slips and is_forgiven(first, own, key)) {
+      result.has_point
+    } else if first.is_among(own.wrong) or bank.is_bank_word(key, first) {
+      not result.has_point
+    } else {
+      true
+    }
+  }
+
+  options = source.blanks[chosen[at]].choices
   typed = answer else ""
-  given = if answer is none { none } else { Phrase.read(typed) }
-  if forgive_slips and given is some(phrase) and forgiven_as(phrase, options, key) is some(meant) {
+  given = if answer is none { none } else { reading(typed, options, forgive_slips, source, chosen) }
+  if forgive_slips
+      and given is some(phrase)
+      and forgiven_as(phrase, options, source, chosen) is some(meant) {
     line = "  {at + 1}. \"{typed}\" is forgiven (spelling: {meant.text})\n"
     return Grade { has_point: true, line }
   }
@@ -139,14 +204,15 @@ fn answers_by_blank(paper: Paper, blank_count: Size) -> List<Text?> {
 }
 
 // The paper has an answer with this blank's number, and the blank accepts it.
-spec fn earns_point(paper: Paper, number: Int, options: Choices) -> Bool {
-  any answer in paper.answers { answer.number == number and is_right(answer.text, options) }
+spec fn earns_point(paper: Paper, at: Int, key: [Blank]) -> Bool {
+  0 <= at < key.size and any answer in paper.answers {
+    answer.number == at + 1 and is_right(answer.text, key[at].choices, key)
+  }
 }
 
-spec fn points_for(paper: Paper, chosen: [Size], source: Passage) -> Int {
-  range_list(0, chosen.size).count(at => {
-    source.blanks.get(chosen[at]) is some(blank) and earns_point(paper, at + 1, blank.choices)
-  })
+// The score for the key's first `count` blanks, if no slips are forgiven.
+spec fn points_for(paper: Paper, key: [Blank], count: Int) -> Int {
+  range_list(0, count).count(at => earns_point(paper, at, key))
 }
 
 // The paper has an answer with this blank's number, and it's forgiven.
@@ -177,7 +243,8 @@ pub proof fn same_terms_same_points(source: Passage, paper: Paper, a: [Size], b:
       and source.blanks[a[at]].term.keys == source.blanks[b[at]].term.keys
   }
 
-  claim points_for(paper, a, source) == points_for(paper, b, source)
+  claim points_for(paper, blanks_on(a, source), a.size)
+    == points_for(paper, blanks_on(b, source), b.size)
   claim points_for_slips(paper, blanks_on(a, source), a.size)
     == points_for_slips(paper, blanks_on(b, source), b.size)
 
@@ -186,8 +253,25 @@ pub proof fn same_terms_same_points(source: Passage, paper: Paper, a: [Size], b:
   prove every at in 0..a.size { one[at].choices == other[at].choices }
 
   prove every word: Phrase {
+    bank.is_bank_word(one, word) == bank.is_bank_word(other, word)
+  }
+
+  prove every word: Phrase {
     every at in 0..a.size {
       is_forgiven(word, one[at].choices, one) == is_forgiven(word, other[at].choices, other)
+    }
+  }
+
+  prove every answer in paper.answers {
+    every at in 0..a.size {
+      is_right(answer.text, one[at].choices, one) == is_right(answer.text, other[at].choices, other)
+    }
+  }
+
+  prove every answer in paper.answers {
+    every at in 0..a.size {
+      is_forgiven_text(answer.text, one[at].choices, one)
+        == is_forgiven_text(answer.text, other[at].choices, other)
     }
   }
 }
@@ -198,10 +282,10 @@ pub proof fn stars_change_no_points(a: Passage, b: Passage, paper: Paper, key: [
   require a.blanks == b.blanks
 
   claim sheet_code.read(a, paper.code) == sheet_code.read(b, paper.code)
-  claim points_for(paper, key, a) == points_for(paper, key, b)
   claim if every index in key { index < a.blanks.size } {
-    points_for_slips(paper, blanks_on(key, a), key.size)
-      == points_for_slips(paper, blanks_on(key, b), key.size)
+    points_for(paper, blanks_on(key, a), key.size) == points_for(paper, blanks_on(key, b), key.size)
+      and points_for_slips(paper, blanks_on(key, a), key.size)
+        == points_for_slips(paper, blanks_on(key, b), key.size)
   }
 }
 
@@ -212,13 +296,15 @@ pub fn report(source: Passage, paper: Paper, forgive_slips: Bool = false) -> Tex
 
   // The score is a point for each accepted answer, out of the blanks that the paper's code names.
   claim if succeeds and not forgive_slips and sheet_code.read(source, paper.code) is some(key) {
-    result.starts_with("{paper.name}: {points_for(paper, key, source)}/{key.size}\n")
+    earned = points_for(paper, blanks_on(key, source), key.size)
+    result.starts_with("{paper.name}: {earned}/{key.size}\n")
   }
 
   // Forgiving slips only adds to that, by a point for each answer that's forgiven.
   claim if succeeds and forgive_slips and sheet_code.read(source, paper.code) is some(key) {
+    earned = points_for(paper, blanks_on(key, source), key.size)
     added = points_for_slips(paper, blanks_on(key, source), key.size)
-    result.starts_with("{paper.name}: {points_for(paper, key, source) + added}/{key.size}\n")
+    result.starts_with("{paper.name}: {earned + added}/{key.size}\n")
   }
 
   // Each of those answers has its line.
@@ -235,12 +321,11 @@ pub fn report(source: Passage, paper: Paper, forgive_slips: Bool = false) -> Tex
     message: "no sheet has the code \"{paper.code}\". It's mistyped, or the passage has changed",
   }
 
-  // Only forgiving needs the whole key, and copying it is slow.
-  key = if forgive_slips { chosen.map(index => source.blanks[index]) } else { List<Blank>() }
+  spec key = blanks_on(chosen, source)
   var points = 0, notes = ""
   for at, answer in answers_by_blank(paper, chosen.size) {
     invariant points
-      == points_for(paper, chosen[..at], source)
+      == points_for(paper, key, at)
         + if forgive_slips { points_for_slips(paper, key, at) } else { 0 }
     invariant every earlier in paper.answers {
       if forgive_slips
@@ -250,17 +335,16 @@ pub fn report(source: Passage, paper: Paper, forgive_slips: Bool = false) -> Tex
       }
     }
 
-    options = source.blanks[chosen[at]].choices
-    graded = grade(at, answer, options, forgive_slips, key)
-    prove earns_point(paper, at + 1, options)
-      == (answer is some(typed) and is_right(typed, options))
+    spec options = key[at].choices
+    graded = grade(at, answer, forgive_slips, source, chosen)
+    prove earns_point(paper, at, key) == (answer is some(typed) and is_right(typed, options, key))
     prove if forgive_slips {
       has_forgiven_slip(paper, at, key)
         == (answer is some(typed) and is_forgiven_text(typed, options, key))
     }
 
-    prove points_for(paper, chosen[..at + 1], source)
-      == points_for(paper, chosen[..at], source) + Int(earns_point(paper, at + 1, options))
+    prove points_for(paper, key, at + 1)
+      == points_for(paper, key, at) + Int(earns_point(paper, at, key))
     prove points_for_slips(paper, key, at + 1)
       == points_for_slips(paper, key, at) + Int(has_forgiven_slip(paper, at, key))
     if graded.has_point { points += 1 }

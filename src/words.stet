@@ -109,6 +109,31 @@ pub fn join(words: [Word]) -> Text {
   text
 }
 
+// Says whether the word at `at` is a hyphen between two words. One that's after a space and right
+// before a digit is a minus sign.
+fn is_hyphen_between(words: [Word], at: Size) -> Bool {
+  if not (0 < at < words.size - 1 and words[at].text.chars.all(c => is_hyphen(c))) { return false }
+  next = words[at + 1]
+  is_minus = not words[at].before.is_empty()
+    and next.before.is_empty()
+    and next.text.chars.first() is some(c)
+    and is_numeral(c)
+  not (is_minus or words[at - 1].is_symbol() or next.is_symbol())
+}
+
+// Drops the spaces beside each hyphen that's between two words, as in "run - off".
+pub fn close_up_hyphens(text: Str) -> Text {
+  var words = split(text)
+  for at in 0..words.size {
+    if is_hyphen_between(words, at) {
+      words[at].before.clear()
+      words[at + 1].before.clear()
+    }
+  }
+
+  join(words)
+}
+
 pub fn Word.is_symbol(self) -> Bool { not @text.chars.any(c => is_word_char(c)) }
 pub fn Word.ends_sentence(self) -> Bool { @key is "." | "!" | "?" }
 
