@@ -32,6 +32,15 @@ sed 's/\. term/. ohter /' answers > slips
 "$PROGRAM" score listed slips > scores
 [ "$(grep -c '^Student: 0/200$' scores)" = 30 ]
 
+# Every answer has spaces beside a hyphen, and every other student leaves the colon out of their
+# name. The rest still get full marks.
+sed 's/\. term/. other - /' answers | awk '/^Name/ && ++papers % 2 == 0 { sub(":", "") } 1' > spaced
+code=0
+"$PROGRAM" score listed spaced > scores 2> err || code=$?
+[ "$code" = 1 ]
+[ "$(grep -c '^Student: 200/200$' scores)" = 15 ]
+[ "$(grep -c 'expected a line like "Name: Ada"' err)" = 15 ]
+
 # The same chapter as one paragraph, with a named form in each mark and 4,000 lines that end in a
 # hyphen. Only the last of them splits a term.
 awk 'BEGIN {
