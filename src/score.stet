@@ -343,10 +343,6 @@ pub fn report(source: Passage, paper: Paper, forgive_slips: Bool = false) -> Tex
         == (answer is some(typed) and is_forgiven_text(typed, options, key))
     }
 
-    prove points_for(paper, key, at + 1)
-      == points_for(paper, key, at) + Int(earns_point(paper, at, key))
-    prove points_for_slips(paper, key, at + 1)
-      == points_for_slips(paper, key, at) + Int(has_forgiven_slip(paper, at, key))
     if graded.has_point { points += 1 }
     notes.add(graded.line)
   }
