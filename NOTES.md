@@ -45,8 +45,9 @@
   the rest of the invisible characters.
 - Outside a mark, a term that's split by hyphens over three lines isn't refused.
 - Quotes are told from apostrophes by what they touch. One with no partner isn't refused, as in
-  `[12" ruler]`, and nor are `[the '90s]` and `[rock 'n' roll]`. A pair that begins or ends outside
-  the brackets is, unless its end could be an apostrophe or a unit, after an "s" or a digit.
+  `[12" ruler]`, and nor are `[the '90s]` and `[rock 'n' roll]`. A pair that crosses a bracket in
+  mid-term is, unless its end could be an apostrophe or a unit, after an "s" or a digit. In a mark,
+  `['plants' roots']` is read as quotes around the whole.
 - Only a mark's first `*` is a star, so `[**]` stars the term "*". A term that begins with a `*` and
   has no star can be written in quotes. `[*!fog]` is refused, as `[!fog]` is.
 - Each blank of a term accepts whatever any of them would hide, in any paragraph where the term is
@@ -91,6 +92,7 @@
   `[nitrate | !nitrite]`. So is a real word that isn't a wrong choice or one for the bank.
 - A code doesn't say which wrong choices were picked for the bank. So a word "could be in the bank"
   if it's a blank's term, or a wrong choice for a blank on the sheet that no blank there accepts.
+  Such a word is never forgiven.
 - An answer that's one slip away as it's typed stays forgiven, as "acid - watter" does for
   `[acid - water]`, unless reading it again makes it right.
 - Spaces are dropped beside an en dash or a minus sign as they are beside a hyphen, but not beside a

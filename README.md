@@ -162,9 +162,9 @@ Proved, for every passage that's accepted, starting from its words and marks:
   their blanks, in order, while the passage is unchanged.
 - **Scores.** A paper is scored exactly when its code is recognized and its numbers fit that sheet,
   with none repeated. The score is one point for each answer that its blank accepts, as it's typed
-  or when it's read again. Reading it again never costs a point, and never earns one for a wrong
-  choice of that blank or a word from the bank. Sheets with the same terms in the same order give
-  any paper the same score, with or without `--forgive-slips`.
+  or when it's read again. Reading it again never costs a point. Typing one of the blank's wrong
+  choices, or a word from the bank that it doesn't accept, never earns one. Sheets with the same
+  terms in the same order give any paper the same score, with or without `--forgive-slips`.
 - **Slips.** `--forgive-slips` adds a point for each forgiven answer, and takes none away. Each one
   gets a line with its number and what was typed. A miss is forgiven exactly when it's one slip from
   an accepted answer, unless it's one of the blank's wrong choices or could be in the bank. So no
