@@ -1,7 +1,7 @@
 // The word bank: each blank's answer, mixed with tempting wrong ones.
 import random
 import ./choices { Phrase }
-import ./passage { Blank, Passage }
+import ./passage { Blank }
 
 fn has_no_shared_answer(key: [Blank]) -> Bool {
   key.all(blank => key.all(other => {
@@ -49,15 +49,13 @@ pub spec fn is_bank_word(key: [Blank], word: Phrase) -> Bool {
       and every blank in key { not blank.choices.accepts(word) })
 }
 
-// Says whether the word could be in the sheet's bank, whatever the seed was. `chosen` has indexes
-// in the passage's blanks, since copying a key for each paper is slow.
-pub fn could_offer(source: Passage, chosen: [Size], word: Phrase) -> Bool {
-  proved require every index in chosen { index < source.blanks.size }
-  claim result == is_bank_word(chosen.map(index => source.blanks[index]), word)
+// Says whether the word could be in the sheet's bank, whatever the seed was.
+pub fn could_offer(key: [read Blank], word: Phrase) -> Bool {
+  claim result == is_bank_word(key, word)
 
-  chosen.any(index => source.blanks[index].choices.answer.keys == word.keys)
-    or (chosen.any(index => word.is_among(source.blanks[index].choices.wrong))
-      and not chosen.any(index => source.blanks[index].choices.accepts(word)))
+  key.any(blank => blank.choices.answer.keys == word.keys)
+    or (key.any(blank => word.is_among(blank.choices.wrong))
+      and not key.any(blank => blank.choices.accepts(word)))
 }
 
 // The bank is in alphabetical order, which says nothing about the order of the blanks.

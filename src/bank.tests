@@ -24,5 +24,7 @@ test "a bank could offer just the words that some seed puts in it" {
   text = "[dew | !rain | !sleet | !fog | !frost] [sleet | rain | slush] [ice | !hail]"
   offered = List.filled_by(20, seed => bank_of(text, seed)).flat_map(words => words)
   word = each("dew", "rain", "sleet", "fog", "frost", "slush", "ice", "hail", "snow")
-  expect could_offer(Passage.read(text), [0, 1, 2], phrase(word)) == offered.has(word)
+  source = Passage.read(text)
+  key: List<read Blank> = source.blanks.map(blank => blank)
+  expect could_offer(key, phrase(word)) == offered.has(word)
 }
