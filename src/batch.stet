@@ -4,7 +4,8 @@ import ./bank
 import ./choices { Phrase }
 import ./pages
 import ./passage { Passage }
-import ./plan { Planner, StarsClash }
+import ./plan { Planner }
+import ./room { StarsClash }
 import ./sheet { Sheet }
 import ./sheet_code
 

@@ -1,12 +1,11 @@
 // Chooses the blanks for each sheet.
 import random
-import ./clues
+import ./candidate { Candidate, candidates_of, clashing_with, has_own_stars, lists_clashes }
 import ./passage { Blank, Passage, Star, asks_for, fit_together, is_sheet }
+import ./room { has_no_clash, has_no_star_clash, has_star }
 
-// Flaws decide first. A blank whose answer is visible is worse than one that shares a sentence.
+// Flaws decide first. Sharing a sentence is a smaller one than any that a candidate has by itself.
 const shared_sentence_flaw = 1
-const nearby_clue_flaw = 2
-const own_paragraph_clue_flaw = 4
 
 // Costs decide among blanks with equal flaws.
 const max_crowding_cost = 100  // For being right beside another blank.
@@ -14,221 +13,6 @@ const reuse_cost = 80          // For each earlier sheet that had this term, or 
 const max_random_cost = 60
 
 const drafts_per_sheet = 12
-
-// What the planner knows about one of the passage's blanks.
-data Candidate {
-  position: Int,          // How many of the passage's words come before it.
-  sentence: (Size, Int),  // Its paragraph, and its sentence there.
-  flaws: Int,
-  term: Size,   // The index of its term's first blank.
-  star: Size?,  // Its term's index in the planner's stars.
-  clashes: List<Size> = [],
-  uses: Int = 0,
-}
-
-// This is worse than repeating a sheet, which any other flaw isn't.
-fn Candidate.gives_star_away(self) -> Bool { @star is not none and @flaws > 0 }
-
-fn clue_flaws(source: Passage, index: Size) -> Int {
-  blank = source.blanks[index]
-  first = clues.find(source, blank).first() else return 0
-  if first.paragraph == blank.paragraph { own_paragraph_clue_flaw } else { nearby_clue_flaw }
-}
-
-// Any two blanks that don't fit together are listed as clashing.
-spec fn lists_clashes(candidates: [Candidate], blanks: [Blank]) -> Bool {
-  candidates.size == blanks.size and every i in 0..blanks.size {
-    every j in 0..blanks.size {
-      i == j or candidates[i].clashes.has(j) or fit_together(blanks[i], blanks[j])
-    }
-  }
-}
-
-// A clash is between two different blanks, and both list it.
-spec fn are_mutual(candidates: [Candidate]) -> Bool {
-  every i, candidate in candidates {
-    every other in candidate.clashes {
-      other < candidates.size and other != i and candidates[other].clashes.has(i)
-    }
-  }
-}
-
-// No two of the blanks that are taken clash.
-spec fn has_no_clash(is_taken: [Bool], candidates: [Candidate]) -> Bool {
-  is_taken.size == candidates.size and every i, candidate in candidates {
-    every other in candidate.clashes {
-      other < is_taken.size and not (is_taken[i] and is_taken[other])
-    }
-  }
-}
-
-// A blank's star is the one for its term, if there is one.
-spec fn has_own_stars(candidates: [Candidate], blanks: [Blank], stars: [Star]) -> Bool {
-  candidates.size <= blanks.size and every i, candidate in candidates {
-    match candidate.star {
-      some(at) => at < stars.size and stars[at].term == blanks[i].term.keys
-      none => every star in stars { star.term != blanks[i].term.keys }
-    }
-  }
-}
-
-// One of the blanks that are taken is for the star.
-spec fn has_star(is_taken: [Bool], candidates: [Candidate], star: Int) -> Bool {
-  any i, candidate in candidates { i < is_taken.size and is_taken[i] and candidate.star == star }
-}
-
-fn candidates_of(source: Passage, stars: [Star]) -> List<Candidate> {
-  claim lists_clashes(result, source.blanks) and are_mutual(result)
-  claim has_own_stars(result, source.blanks, stars)
-
-  var candidates = List<Candidate>()
-  for index, blank in source.blanks {
-    earlier_words = source.paragraphs[blank.paragraph].words[..blank.starts[0]]
-    candidates.push(Candidate {
-      position: source.paragraphs[..blank.paragraph].sum(it => it.words.size) + earlier_words.size,
-      sentence: (blank.paragraph, earlier_words.count(word => word.ends_sentence())),
-      flaws: clue_flaws(source, index),
-      term: source.blanks[..index].find_where(other => other.term.keys == blank.term.keys)
-        else index,
-      star: stars.find_where(star => star.term == blank.term.keys),
-    })
-
-    for earlier in 0..index {
-      invariant are_mutual(candidates)
-      invariant every i in 0..index {
-        every j in 0..index {
-          i == j or candidates[i].clashes.has(j) or fit_together(source.blanks[i], source.blanks[j])
-        }
-      }
-
-      invariant every i in 0..earlier {
-        (candidates[i].clashes.has(index) and candidates[index].clashes.has(i))
-          or fit_together(blank, source.blanks[i])
-      }
-
-      if clues.clash(blank, source.blanks[earlier]) {
-        candidates[index].clashes.push(earlier)
-        candidates[earlier].clashes.push(index)
-      }
-    }
-  }
-
-  candidates
-}
-
-// Returns the blanks that clash with any of `own`.
-fn clashing_with(candidates: [Candidate], own: [Size]) -> Set<Size> {
-  claim every other: Size {
-    result.has(other) == any index in own { candidates[index].clashes.has(other) }
-  }
-
-  Set.of(own.flat_map(index => candidates[index].clashes))
-}
-
-// A starred term's blanks clash with those of no other starred term.
-spec fn has_no_star_clash(candidates: [Candidate]) -> Bool {
-  every candidate in candidates {
-    every other in candidate.clashes {
-      other < candidates.size
-        and (candidate.star is none
-          or candidates[other].star is none
-          or candidates[other].star == candidate.star)
-    }
-  }
-}
-
-// No blank of one term clashes with a blank of the other.
-spec fn are_apart(a: Star, b: Star, candidates: [Candidate], blanks: [Blank]) -> Bool {
-  every i in 0..min(candidates.size, blanks.size) {
-    every j in 0..blanks.size {
-      if blanks[i].term.keys == a.term and blanks[j].term.keys == b.term {
-        not candidates[i].clashes.has(j)
-      }
-    }
-  }
-}
-
-// `line` is where the later term's first star is.
-pub data StarsClash { earlier: Text, later: Text, line: Int }
-
-// Refuses the first star whose term clashes with that of an earlier one.
-fn check_stars(source: Passage, candidates: [Candidate]) {
-  proved require are_mutual(candidates) and candidates.size == source.blanks.size
-  claim succeeds or source.stars.size >= 2
-  claim if succeeds {
-    every a in source.stars {
-      every b in source.stars { a == b or are_apart(a, b, candidates, source.blanks) }
-    }
-  }
-
-  starred = source.stars.map(star => source.blanks_of(star.term))
-  for at, own in starred {
-    invariant every i in 0..at {
-      every j in 0..i {
-        are_apart(source.stars[i], source.stars[j], candidates, source.blanks)
-      }
-    }
-
-    clashing = clashing_with(candidates, own)
-    for earlier in starred[..at] {
-      if earlier.any(index => clashing.has(index)) {
-        fail StarsClash {
-          earlier: source.spelling(earlier[0]),
-          later: source.spelling(own[0]),
-          line: source.stars[at].line,
-        }
-      }
-    }
-  }
-}
-
-// Adds to a set of blanks that don't clash, by taking first those that rule out the fewest others.
-// A tangled passage might allow more.
-fn filled_up(given: [Bool], candidates: [Candidate]) -> List<Bool> {
-  proved require are_mutual(candidates) and has_no_clash(given, candidates)
-  claim has_no_clash(result, candidates)
-  claim every index, is_given in given { not is_given or result[index] }
-  claim candidates.is_empty() or result.has(true)
-
-  fits = candidates.map(candidate => not candidate.clashes.any(other => given[other]))
-  rivals = candidates.map(candidate => candidate.clashes.count(other => fits[other]))
-  var is_taken = copy given
-  for index in List.filled_by(candidates.size, i => i).sorted_by(i => rivals[i]) {
-    is_taken[index] = not candidates[index].clashes.any(other => is_taken[other])
-  }
-
-  is_taken
-}
-
-// Marks a large set of blanks that don't clash, with one for each starred term.
-fn fullest_sheet(candidates: [Candidate], star_count: Size) -> List<Bool> {
-  proved require are_mutual(candidates) and has_no_star_clash(candidates)
-  claim has_no_clash(result, candidates)
-  claim every star in 0..star_count { has_star(result, candidates, star) }
-  claim candidates.is_empty() or result.has(true)
-
-  var is_taken = List.filled(candidates.size, false)
-  without_stars = filled_up(is_taken, candidates)
-  for star in 0..star_count {
-    invariant every i, candidate in candidates {
-      not is_taken[i] or (candidate.star is some(own) and own < star)
-    }
-
-    invariant every done in 0..star { has_star(is_taken, candidates, done) }
-
-    // A term's blanks can overlap different terms, so some leave more room than others.
-    own = List.filled_by(candidates.size, i => i).filter(i => candidates[i].star == star)
-    best = own.min_by(index => {
-      clashes = candidates[index].clashes
-      displaced = clashes.count(other => without_stars[other] and candidates[other].star != star)
-      (displaced, clashes.size, candidates[index].flaws)
-    })
-
-    is_taken[best else panic("a starred term has a blank")] = true
-  }
-
-  filled_up(is_taken, candidates)
-}
 
 pub type Planner {
   pub readonly blanks: ProofOnly<List<Blank>>,  // The passage's.
@@ -257,11 +41,11 @@ pub fn Planner.new(source: Passage, take rng: random.Rng) -> Planner {
   var stars = source.stars
   stars.sort_by_int(star => source.blanks_of(star.term).size)
   candidates = candidates_of(source, stars)
-  check_stars(source, candidates)
+  room.check_stars(source, candidates)
   word_count = source.paragraphs.sum(paragraph => paragraph.words.size)
   Planner {
     blanks: proof_only(source.blanks),
-    fullest: fullest_sheet(candidates, stars.size),
+    fullest: room.fullest_sheet(candidates, stars.size),
     turns: List.filled(candidates.size, 0),
     stars,
     candidates,
