@@ -11,10 +11,9 @@ pub data Candidate {
   position: Int,          // How many of the passage's words come before it.
   sentence: (Size, Int),  // Its paragraph, and its sentence there.
   flaws: Int,
-  term: Size,   // The index of its term's first blank.
+  term: Size,   // Its term's number. Terms count from 0, in reading order.
   star: Size?,  // Its term's index in the planner's stars.
   clashes: List<Size> = [],
-  uses: Int = 0,
 }
 
 // This is worse than repeating a sheet, which any other flaw isn't.
@@ -54,24 +53,41 @@ pub spec fn has_own_stars(candidates: [Candidate], blanks: [Blank], stars: [Star
   }
 }
 
+// A term's blanks all have the same star, or none.
+pub spec fn terms_share_stars(candidates: [Candidate]) -> Bool {
+  every a in candidates {
+    every b in candidates { a.term != b.term or a.star == b.star }
+  }
+}
+
+spec fn has_stars_of_terms(candidates: [Candidate], terms: [[Text]], stars: [Star]) -> Bool {
+  every candidate in candidates {
+    candidate.term < terms.size
+      and candidate.star == stars.find_where(star => star.term == terms[candidate.term])
+  }
+}
+
 pub fn candidates_of(source: Passage, stars: [Star]) -> List<Candidate> {
   claim lists_clashes(result, source.blanks) and are_mutual(result)
   claim has_own_stars(result, source.blanks, stars)
+  claim terms_share_stars(result)
 
+  terms = Set.of(source.blanks.map(blank => blank.term.keys[..])).keys()
   var candidates = List<Candidate>()
   for index, blank in source.blanks {
+    invariant has_stars_of_terms(candidates, terms, stars)
+
     earlier_words = source.paragraphs[blank.paragraph].words[..blank.starts[0]]
     candidates.push(Candidate {
       position: source.paragraphs[..blank.paragraph].sum(it => it.words.size) + earlier_words.size,
       sentence: (blank.paragraph, earlier_words.count(word => word.ends_sentence())),
       flaws: clue_flaws(source, index),
-      term: source.blanks[..index].find_where(other => other.term.keys == blank.term.keys)
-        else index,
+      term: terms.find(blank.term.keys) else panic("every blank's term is listed"),
       star: stars.find_where(star => star.term == blank.term.keys),
     })
 
     for earlier in 0..index {
-      invariant are_mutual(candidates)
+      invariant are_mutual(candidates) and has_stars_of_terms(candidates, terms, stars)
       invariant every i in 0..index {
         every j in 0..index {
           i == j or candidates[i].clashes.has(j) or fit_together(source.blanks[i], source.blanks[j])
@@ -91,6 +107,17 @@ pub fn candidates_of(source: Passage, stars: [Star]) -> List<Candidate> {
   }
 
   candidates
+}
+
+// Returns each term's blanks, at the term's number.
+pub fn blanks_by_term(candidates: [Candidate]) -> List<List<Size>> {
+  var blanks = List<List<Size>>()
+  for index, candidate in candidates {
+    blanks.grow_to(candidate.term + 1, [])
+    blanks[candidate.term].push(index)
+  }
+
+  blanks
 }
 
 // Returns the blanks that clash with any of `own`.
