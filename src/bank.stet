@@ -3,7 +3,8 @@ import random
 import ./choices { Phrase }
 import ./passage { Blank }
 
-fn has_no_shared_answer(key: [Blank]) -> Bool {
+// No blank accepts another's answer.
+spec fn has_no_shared_answer(key: [Blank]) -> Bool {
   key.all(blank => key.all(other => {
     other.choices.answer.keys == blank.choices.answer.keys
       or not blank.choices.accepts(other.choices.answer)
@@ -60,9 +61,7 @@ pub fn could_offer(key: [read Blank], word: Phrase) -> Bool {
 
 // The bank is in alphabetical order, which says nothing about the order of the blanks.
 pub fn for_key(key: [Blank], edit rng: random.Rng) -> List<Phrase> {
-  require has_no_shared_answer(key)
   proved require has_no_shared_answer(key)
-
   claim has_one_right_word_each(result, key)
   claim every entry in result { is_bank_word(key, entry) }
 

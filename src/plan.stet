@@ -275,7 +275,6 @@ fn Planner.draft(edit self, count: Size, keeps_to_fullest: Bool) -> Draft? {
 // several drafts, and repeats an earlier sheet only if they all do, or give more starred terms
 // away.
 pub fn Planner.next_sheet(edit self, count: Size) -> List<Size> {
-  require @stars.size <= count <= @capacity()
   proved require @stars.size <= count <= @capacity()
   claim @blanks == old @blanks and @stars == old @stars and @capacity() == old @capacity()
   claim result.size == count and is_sheet(result, @blanks)
