@@ -1,7 +1,7 @@
 // Checks the rules on printed pages, for generated passages. The checks here read only the pages
 // and this table, and use none of the program's own ways of matching words, except to say which
 // terms clash.
-import ./clues
+import ./clashes
 import ./papers { Answer, Paper }
 import ./score
 
@@ -185,10 +185,10 @@ fn blanks_named(source: Passage, term: Str) -> List<passage.Blank> {
   source.blanks.filter(blank => blank.choices.answer.text == term)
 }
 
-// The ticket defines this by the rule for two blanks, which clues.tests checks.
+// Two terms clash if any two of their blanks do, and clashes.tests checks the rule for those.
 fn terms_clash(source: Passage, a: Str, b: Str) -> Bool {
   a != b and blanks_named(source, a).any(one => {
-    blanks_named(source, b).any(other => clues.clash(one, other))
+    blanks_named(source, b).any(other => clashes.clash(one, other))
   })
 }
 

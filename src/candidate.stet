@@ -1,4 +1,5 @@
 // What the planner works out once about each of the passage's blanks.
+import ./clashes
 import ./clues
 import ./passage { Blank, Passage, Star, fit_together }
 
@@ -99,7 +100,7 @@ pub fn candidates_of(source: Passage, stars: [Star]) -> List<Candidate> {
           or fit_together(blank, source.blanks[i])
       }
 
-      if clues.clash(blank, source.blanks[earlier]) {
+      if clashes.clash(blank, source.blanks[earlier]) {
         candidates[index].clashes.push(earlier)
         candidates[earlier].clashes.push(index)
       }

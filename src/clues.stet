@@ -1,37 +1,10 @@
-// Notices what would give a blank's answer away: words that stay visible, and other blanks.
+// Finds clues: words that stay visible near a blank, and give its answer away. The prefixes and
+// endings here decide only what counts as visible, and never make blanks clash.
 import unicode
-import ./choices { Phrase }
 import ./passage { Blank, Passage }
 import ./quotes { Pair }
+import ./stems
 import ./words { Word }
-
-// Longer endings come first, since the first one that fits is removed.
-const endings: List<Text> = [
-  "ations", "ation", "ating", "ated", "ates", "ions", "ate", "ies", "ing", "ion", "al", "ed", "es",
-  "ic", "um", "us", "a", "e", "i", "s", "y",
-]
-
-// A rough guess at an English word's stem. It's only compared, so it needn't be a real word.
-fn stem(key: Str) -> Str {
-  for ending in endings {
-    if key.strip_suffix(ending) is some(root) and root.size >= 4 { return root }
-  }
-
-  key
-}
-
-// "rainfall" and "groundwater" are compounds of "rain" and "water", but "drain" isn't one.
-fn is_compound_of(key: Str, part: Str) -> Bool {
-  key.size >= part.size + 3
-    and ((part.size >= 3 and key.starts_with(part)) or (part.size >= 4 and key.ends_with(part)))
-}
-
-fn suggests(seen: Str, wanted: Str) -> Bool {
-  // Forms of one word begin alike, and testing that first makes the search far quicker.
-  is_form = seen.get(0) == wanted.get(0)
-    and (words.is_same_word(seen, wanted) or stem(seen) == stem(wanted))
-  is_form or is_compound_of(seen, wanted)
-}
 
 // These are too short to make a compound, and leave the word that they're added to easy to read.
 const short_prefixes: List<Text> = ["a", "de", "im", "in", "re", "un"]
@@ -67,12 +40,13 @@ fn shares_root(seen: Str, wanted: Str) -> Bool {
   })
 }
 
-fn shows(seen: Str, wanted: Str) -> Bool {
-  suggests(seen, wanted)
+// Says whether a reader could guess `wanted` from `seen`.
+fn is_related(seen: Str, wanted: Str) -> Bool {
+  stems.is_form_or_compound(seen, wanted)
     or shares_root(seen, wanted)
     or adds_ending(seen, wanted)
     or (wanted.size >= 4 and short_prefixes.any(prefix => {
-      seen.strip_prefix(prefix) is some(root) and suggests(root, wanted)
+      seen.strip_prefix(prefix) is some(root) and stems.is_form_or_compound(root, wanted)
     }))
 }
 
@@ -109,13 +83,13 @@ fn sightings(seen: [Text], answer: [Text]) -> List<(Size, Size)> {
   var runs = List<(Size, Size)>()
   for start in 0..seen.size {
     rest = seen[start..]
-    is_shown = size <= rest.size and every i in 0..size { shows(rest[i], answer[i]) }
+    is_match = size <= rest.size and every i in 0..size { is_related(rest[i], answer[i]) }
 
     // All of "groundwat er" is reported, though its first part has the answer's root.
-    is_exact = is_shown and rest[..size] == answer
+    is_exact = is_match and rest[..size] == answer
     if not is_exact and count_spelling(rest, letters) is some(count) {
       runs.push((start, start + count))
-    } else if is_shown {
+    } else if is_match {
       runs.push((start, start + size))
     }
   }
@@ -133,12 +107,8 @@ fn quoted_sightings(written: [Word], pairs: [Pair], answer: [Text]) -> List<(Siz
     .filter(((start, end)) => pairs.any(pair => pair.interrupts(start, end)))
 }
 
-// The words `start..end` of a paragraph, which suggest a blank's answer.
+// The words `start..end` of a paragraph, which give a blank's answer away.
 pub data Clue { paragraph: Size, start: Size, end: Size }
-
-fn hides_any(blank: Blank, start: Int, end: Int) -> Bool {
-  blank.starts.any(own => own < end and start < own + blank.term.size())
-}
 
 // Headings are always nearby, because they stand out on the page.
 fn nearby_paragraphs(source: Passage, own: Size) -> List<Size> {
@@ -165,7 +135,7 @@ pub fn find(source: Passage, blank: Blank) -> List<Clue> {
       runs.sort()
       runs.dedup()
       for (start, end) in runs {
-        if paragraph != blank.paragraph or not hides_any(blank, start, end) {
+        if paragraph != blank.paragraph or not blank.hides_any(start, end) {
           found.push(Clue { paragraph, start, end })
         }
       }
@@ -173,39 +143,4 @@ pub fn find(source: Passage, blank: Blank) -> List<Clue> {
   }
 
   found
-}
-
-fn overlap(a: Blank, b: Blank) -> Bool {
-  claim result == passage.share_a_word(a, b)
-
-  a.paragraph == b.paragraph and a.starts.any(start => hides_any(b, start, start + a.term.size()))
-}
-
-// This is narrower than `sightings`, so that "biotic" and "abiotic" can share a sheet.
-fn suggests_phrase(seen: [Text], answer: Phrase) -> Bool {
-  claim if seen == answer.keys { result }
-
-  for start in 0..=seen.size - answer.keys.size {
-    if every i in 0..answer.keys.size { suggests(seen[start + i], answer.keys[i]) } { return true }
-  }
-
-  false
-}
-
-// Whoever has `answer` could fill in `blank`, or could guess what goes there.
-fn gives_away(answer: Phrase, blank: Blank) -> Bool {
-  claim if blank.choices.accepts(answer) { result }
-
-  suggests_phrase(answer.keys, blank.choices.answer)
-    or blank.choices.others.any(other => suggests_phrase(answer.keys, other))
-}
-
-// Says whether two blanks have to be kept off the same sheet.
-pub fn clash(a: Blank, b: Blank) -> Bool {
-  claim result or passage.fit_together(a, b)
-
-  overlap(a, b)
-    or gives_away(a.choices.answer, b)
-    or gives_away(b.choices.answer, a)
-    or a.choices.others.any(other => b.choices.accepts(other))
 }

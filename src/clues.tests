@@ -8,12 +8,6 @@ fn clues_in(text: Str) -> List<Text> {
   })
 }
 
-fn has_clash(text: Str) -> Bool {
-  blanks = Passage.read(text).blanks
-  expect clash(blanks[0], blanks[1]) == clash(blanks[1], blanks[0])
-  clash(blanks[0], blanks[1])
-}
-
 test "related words and other accepted answers are clues" {
   expect clues_in("[Evaporation]: water evaporates.") == ["evaporates"]
   expect clues_in("[condensation] as it condenses") == ["condenses"]
@@ -99,12 +93,6 @@ test "a root of three letters counts only if it's the answer's whole word" {
   expect clues_in(each("[He] heal", "[pH] phial", "[CO2] CO2e", "[planet] plant")).is_empty()
 }
 
-test "such words aren't hidden, and their blanks don't clash" {
-  (a, b) = each(("decomposer", "decomposes"), ("density", "dense"), ("ion", "ionic"))
-  expect Passage.read("[{a}] {b}").blanks[0].starts == [0]
-  expect not has_clash("[{a}] [{b}]")
-}
-
 test "what the blank hides isn't a clue, and nor is a chance likeness" {
   expect clues_in("[water vapor | vapor] and more water vapor").is_empty()
   expect clues_in("[rain] on a train, [ice] in service").is_empty()
@@ -114,25 +102,4 @@ test "what the blank hides isn't a clue, and nor is a chance likeness" {
 test "the paragraph on either side and every heading are nearby" {
   text = "# ICE\nice\n\nIce\n## Cold\n[ice]\n\nices\n\niCe\n## icE\n"
   expect clues_in(text) == ["ICE", "Ice", "ices", "icE"]
-}
-
-test "blanks clash if they overlap, share an answer or suggest each other" {
-  expect has_clash(
-    each(
-      "[ground water] table, or [water table]",
-      "[rain]\n\n[rain]",
-      "[cloud]\n\n[clouds]",
-      "[leaf | =leaves]\n\n[leaves]",
-      "[oak leaf | =oak leaves] or oak [leaves fall]",
-      "[water]\n\n[water vapor]",
-      "[evaporation]\n\n[evaporates]",
-      "[precipitation | rain]\n\n[rain]",
-      "[vapor | gas]\n\n[steam | gas]",
-    )
-  )
-}
-
-test "other blanks don't" {
-  expect not has_clash("[biotic] [abiotic]")
-  expect not has_clash(each("[water cycle] [water vapor]", "[rain | !snow] [snow | !rain]"))
 }

@@ -17,6 +17,11 @@ pub data Blank {
   choices: Choices,
 } where starts.size > 0 and term.keys == choices.answer.keys
 
+// Says whether the blank hides any of the words `start..end` of its own paragraph.
+pub fn Blank.hides_any(self, start: Int, end: Int) -> Bool {
+  @starts.any(own => own < end and start < own + @term.size())
+}
+
 pub spec fn share_a_word(a: Blank, b: Blank) -> Bool {
   a.paragraph == b.paragraph and any own in a.starts {
     any other in b.starts { own < other + b.term.size() and other < own + a.term.size() }
