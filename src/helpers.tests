@@ -1,8 +1,14 @@
 // Helpers that the tests of several modules share.
 import ./choices { Phrase }
+import ./passage { Passage }
 
 pub fn phrase(text: Str) -> Phrase { Phrase.read(text) else panic("a test's phrase has words") }
 pub fn texts(phrases: [Phrase]) -> List<Text> { phrases.map(one => one.text) }
+
+// Returns each blank's term, as the bank spells it.
+pub fn answers(text: Str) -> List<Text> {
+  Passage.read(text).blanks.map(blank => blank.choices.answer.text)
+}
 
 // Some have apostrophes, and some end in an "s" or a digit, where a quote looks like one.
 pub fn each_term() -> List<Text> {

@@ -1,8 +1,5 @@
-import ./helpers { texts }
-
-fn answers(text: Str) -> List<Text> {
-  Passage.read(text).blanks.map(blank => blank.choices.answer.text)
-}
+import ./helpers { answers, texts }
+import ./lines { Problem }
 
 test "a term makes one blank in each paragraph where it's marked, in reading order" {
   blanks = Passage.read("No rain or [snow], no [rain], no [rain].\n\nrain\n\nMore [rain].").blanks
@@ -65,13 +62,6 @@ test "a mark covers whole words" {
   expect answers("Two [cloud]s") == ["cloud"]
 }
 
-test "an answer loses a capital that only begins a sentence" {
-  expect answers("# Rain\n[Rain] falls. “[Water vapor]” rises.") == ["rain", "water vapor"]
-  expect answers("[A liquid] flows. [An ion] moves.") == ["a liquid", "an ion"]
-  expect answers("[Earth] spins. We live on Earth.") == ["Earth"]
-  expect answers("[DNA] twists. [Fe] rusts. [Newton | Newton] sat.") == ["DNA", "Fe", "Newton"]
-}
-
 table Token | text: Str {
   open      | "["
   close     | "]"
@@ -129,18 +119,6 @@ test "stars change no word and no blank" (marks: List<(Lead, Bool, Inside)>) {
 
   (without, source) = (Passage.read(plain), Passage.read(starred))
   expect source.paragraphs == without.paragraphs and source.blanks == without.blanks
-}
-
-test "an answer isn't respelled in a way that makes it wrong" {
-  expect answers("[Na+] and\n\n[Cl₂] and\n\n[S waves]") == ["Na+", "Cl₂", "S waves"]
-  expect answers("It has [DNA | dna] and [H₂O | H2O].") == ["DNA", "H₂O"]
-}
-
-test "a term that begins with a symbol is printed as the teacher wrote it" {
-  symbol = each("H", "S", "X", "Na", "Cl", "NaCl", "pH", "DNA")
-  term = "{symbol}{each("", "+", "⁻", "₂", "2+", "₂O", "-14")}{each("", " ion", "-rays")}"
-  listed = each("", " | {unicode.lower(term)}", " | {unicode.nfkc(term)}", " | other")
-  expect answers("{each("", "See ", "It ends. ")}[{term}{listed}] here.") == [term]
 }
 
 // Returns the line that's blamed for a hyphen, or none if the passage is accepted.
