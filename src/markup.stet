@@ -24,51 +24,64 @@ pub data Block {
   breaks: List<Break> = [],
 }
 
-// One of the parts of a mark that `|` separates.
-data Part { text: Text = "", is_wrong: Bool = false, breaks: List<Break> = [] }
+// One of the parts of a mark that `|` separates. `line` is where its text begins.
+data Part { text: Text = "", line: Int? = none, is_wrong: Bool = false, breaks: List<Break> = [] }
 
-// An "=" with nothing after it is an ordinary answer.
-fn Part.named_form(self) -> Phrase? { Phrase.read(try @text.trim().strip_prefix("=")) }
+// Returns what follows a "*" or an "=" that begins the part. With no words after it, such a sign is
+// plain text.
+fn Part.after_sign(self, sign: Str) -> Str? {
+  from self
+
+  rest = try @text.trim_start().strip_prefix(sign)
+  if Phrase.read(rest) is none { none } else { rest }
+}
+
+// Returns the line of the part's star, if it has one. A space takes the star's place, so that the
+// breaks stay where they are in the text.
+fn Part.take_star(edit self) -> Int? {
+  term = try @after_sign("*")
+  @text = " ".repeat(@text.size - term.size) + term
+  @line
+}
 
 // A mark whose `]` hasn't been reached yet.
-data OpenMark { line: Int, star_line: Int? = none, parts: List<Part> = [], last: Part = Part {} }
+data OpenMark { line: Int, parts: List<Part> = [], last: Part = Part {} }
+
+// Says whether the last part has nothing yet, apart from spaces and the mark's star.
+fn OpenMark.is_before_words(self) -> Bool {
+  @last.text.is_blank() or (@parts.is_empty() and @last.text.trim() == "*")
+}
 
 fn OpenMark.add(edit self, c: Char, is_escaped: Bool, line: Int) {
   if c == '|' and not is_escaped {
     @parts.push(replace(edit @last, Part {}))
-  } else if c == '!' and not is_escaped and @last.text.is_blank() {
+  } else if c == '!' and not is_escaped and @is_before_words() {
     @last.is_wrong = true
-  } else if c == '*' and @parts.is_empty() and @star_line is none and @last.text.is_blank() {
-    @star_line = line
-    @last.text.clear()
   } else {
+    if @last.line is none and c != ' ' { @last.line = line }
     @last.text.push_char(c)
   }
 }
 
 fn Block.close_mark(edit self, open: OpenMark) {
   line = open.line
-  var parts = open.parts + [open.last], star_line = open.star_line
+  var parts = open.parts + [open.last]
   if parts[0].is_wrong {
     fail Problem { line, message: "a mark begins with its term, and not with a wrong choice" }
   }
 
-  // A "*" with no term after it is the term.
-  if star_line is not none and Phrase.read(parts[0].text) is none {
-    parts[0].text.insert(0, "*")
-    star_line = none
-  }
-
+  star_line = parts[0].take_star()
   var accepted = List<Phrase>(), named_forms = List<Phrase>(), wrong = List<Phrase>()
   for at, part in parts {
     hyphens.check_part(part.text, part.breaks)
-    phrase = Phrase.read(part.text) else fail Problem { line, message: "a mark has an empty part" }
-    named_form = if at > 0 and not part.is_wrong { part.named_form() } else { none }
-    quotes.check_part(if named_form is none { part.text } else { part.text.trim()[1..] }, line)
+    form = if at > 0 and not part.is_wrong { part.after_sign("=") } else { none }
+    text = form else part.text
+    phrase = Phrase.read(text) else fail Problem { line, message: "a mark has an empty part" }
+    quotes.check_part(text, line)
     if part.is_wrong {
       wrong.push(phrase)
-    } else if named_form is some(form) {
-      named_forms.push(form)
+    } else if form is not none {
+      named_forms.push(phrase)
     } else {
       accepted.push(phrase)
     }

@@ -64,6 +64,14 @@ test "any other * is plain text" {
   expect texts(block.marks[3].others) == ["*c"] and texts(block.marks[3].wrong) == ["*d"]
 }
 
+test "a split term is quoted without its star, and a split form with its =" {
+  expect problem("[ * ice-\ncap]")
+    == `1: the hyphen that ends this line splits "ice- cap". Put it on one line`
+  expect problem("[ice cap | =ice-\ncaps]")
+    == `1: the hyphen that ends this line splits "=ice- caps". Put it on one line`
+  expect problem("[*Cl-\n]") == "none"
+}
+
 test "a named form has as many words as its term" {
   expect problem("Plants need light.\nA [leaf |\n=green leaves] takes it in.")
     == `2: the form "green leaves" must have as many words as "leaf"`
