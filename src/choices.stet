@@ -8,9 +8,9 @@ pub type Phrase { pub readonly text: Text, pub readonly keys: List<Text> } where
 // Quotes around a phrase and punctuation after it aren't part of it. Returns none if that leaves
 // nothing.
 pub fn Phrase.of_words(written: [Word]) -> Phrase? {
-  first = try written.find_where(word => word.key is not "\"" | "'")
+  first = try written.find_where(word => not words.is_quote(word.key))
   last = try written.find_last_where(word => {
-    word.key is not "\"" | "'" | "." | "..." | "," | ";" | ":" | "!" | "?"
+    not words.is_quote(word.key) and word.key is not "." | "..." | "," | ";" | ":" | "!" | "?"
   })
 
   kept = written[first..last + 1]

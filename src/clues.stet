@@ -101,8 +101,8 @@ fn sightings(seen: [Text], answer: [Text]) -> List<(Size, Size)> {
 fn quoted_sightings(written: [Word], pairs: [Pair], answer: [Text]) -> List<(Size, Size)> {
   if pairs.is_empty() { return [] }
   kept =
-    List.filled_by(written.size, at => Size(at)).filter(at => not quotes.is_quote(written[at].key))
-  sightings(kept.map(at => written[at].key), answer.filter(key => not quotes.is_quote(key)))
+    List.filled_by(written.size, at => Size(at)).filter(at => not words.is_quote(written[at].key))
+  sightings(kept.map(at => written[at].key), answer.filter(key => not words.is_quote(key)))
     .map(((start, end)) => (kept[start], Size(kept[end - 1] + 1)))
     .filter(((start, end)) => pairs.any(pair => pair.interrupts(start, end)))
 }

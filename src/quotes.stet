@@ -13,8 +13,6 @@ pub fn Pair.interrupts(self, start: Int, end: Int) -> Bool {
   start < @open < end or start < @close < end
 }
 
-pub fn is_quote(key: Str) -> Bool { key is "\"" | "'" }
-
 // A quote belongs to the side that it's held to more firmly.
 table Touch | hold: Int {
   space     | 0
@@ -94,7 +92,7 @@ pub fn check_part(text: Str, line: Int) {
 
 // Refuses a term that's split by a quotation which begins or ends outside its mark.
 pub fn check_paragraph(text: Str, marks: [Mark]) {
-  suspects = marks.filter(mark => mark.term.keys.any(key => is_quote(key)))
+  suspects = marks.filter(mark => mark.term.keys.any(key => words.is_quote(key)))
   if suspects.is_empty() { return }
   written = words.split(text)
   sure = pairs(written).filter(pair => pair.is_sure)

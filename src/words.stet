@@ -134,6 +134,9 @@ pub fn close_up_hyphens(text: Str) -> Text {
   join(words)
 }
 
+// A curly quote has the same key as a straight one.
+pub fn is_quote(key: Str) -> Bool { key is "\"" | "'" }
+
 pub fn Word.is_symbol(self) -> Bool { not @text.chars.any(c => is_word_char(c)) }
 pub fn Word.ends_sentence(self) -> Bool { @key is "." | "!" | "?" }
 
