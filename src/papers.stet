@@ -9,9 +9,10 @@ pub data Paper { name: Text, code: Text, code_line: Int, answers: List<Answer> }
 // A mistake spoils only the paper that it's in.
 pub type Entry = paper(Paper) | unreadable(Problem)
 
-data Line { number: Int, text: Text }
+// A line that isn't blank, and its number in the file.
+data NumberedLine { number: Int, text: Text }
 
-fn Line.field(self, label: Str) -> Text? {
+fn NumberedLine.field(self, label: Str) -> Text? {
   (written, value) = @text.cut(':')
   if written.trim().equals_no_case_ascii(label) { (try value).trim() } else { none }
 }
@@ -40,13 +41,13 @@ fn without_label(rest: Str) -> Str? {
 }
 
 // Reads "3. fog", "3.) fog", "(3) fog", "3: fog", "3 - fog" or "3 fog".
-fn Line.answer(self) -> Answer? {
+fn NumberedLine.answer(self) -> Answer? {
   text = @text.trim_prefix("(")
   end = text.skip(0, digits)
   Answer { line: @number, number: try text[..end].to_int(), text: try without_label(text[end..]) }
 }
 
-fn read_paper(written: [Line]) -> Paper {
+fn read_paper(written: [NumberedLine]) -> Paper {
   first = written[0]
   name = first.field("name")
     else fail Problem { line: first.number, message: "expected a line like \"Name: Ada\"" }
@@ -67,13 +68,15 @@ fn read_paper(written: [Line]) -> Paper {
   Paper { name, code, code_line: written[1].number, answers }
 }
 
-fn Line.is_name(self) -> Bool { @field("name") is not none }
-fn Line.is_code(self) -> Bool { @field("code") is not none }
+fn NumberedLine.is_name(self) -> Bool { @field("name") is not none }
+fn NumberedLine.is_code(self) -> Bool { @field("code") is not none }
 
 // Returns where each paper begins. A code that comes after some answers begins one, as a name does,
 // so that a mistake in a student's first lines stays out of the paper before.
-fn paper_starts(written: [Line]) -> List<Size> {
+fn paper_starts(written: [NumberedLine]) -> List<Size> {
   var starts = List<Size>(), has_answers = false
+
+  // The last code that came after answers, and so had no name above it.
   var stray_code: Size? = none
   for at, line in written {
     if has_answers and line.is_code() {
@@ -82,8 +85,12 @@ fn paper_starts(written: [Line]) -> List<Size> {
       stray_code = at
       has_answers = false
     } else if at == 0 or line.is_name() {
+      // A student may put the code first, as the printed sheet does. Their name then stays with it,
+      // so that one paper isn't reported as two. But a name with its own code next begins a sound
+      // paper, which a stray code above it mustn't spoil.
       has_own_code = written.get(at + 1) is some(next) and next.is_code()
-      if stray_code != at - 1 or has_own_code { starts.push(at) }
+      goes_with_stray_code = stray_code == at - 1 and not has_own_code
+      if not goes_with_stray_code { starts.push(at) }
       has_answers = false
     }
 
@@ -94,12 +101,12 @@ fn paper_starts(written: [Line]) -> List<Size> {
 }
 
 pub fn read(text: Str) -> List<Entry> {
-  var written = List<Line>()
+  var written = List<NumberedLine>()
   for index, typed in lines.split(text) {
     if typed.text.is_empty() { continue }
 
     // What students type is printed in the report, so it mustn't be able to control a terminal.
-    written.push(Line { number: index + 1, text: printf.replace_control_chars(typed.text) })
+    written.push(NumberedLine { number: index + 1, text: printf.replace_control_chars(typed.text) })
   }
 
   starts = paper_starts(written)
