@@ -2,7 +2,8 @@
 // and this table, and use none of the program's own ways of matching words, except to say which
 // terms clash.
 import ./clashes
-import ./papers { Answer, Paper }
+import ./helpers { numbered, paper }
+import ./papers
 import ./score
 
 // The terms overlap, and one's wrong choice is often another's answer. `plain` is how the text
@@ -84,6 +85,10 @@ fn expected_text(tokens: [Token], all_tokens: [Token], key: [Text], printed: Str
   shown.filter(word => not word.is_empty()).join(" ")
 }
 
+fn terms_on(made: Worksheet) -> List<Text> {
+  made.key_page.lines().filter_map(line => line.cut_text(". ").1).map(term => copy term)
+}
+
 fn check_pages(source: Passage, paragraphs: [Tokens], made: Worksheet, blank_count: Int) {
   key = terms_on(made)
   expect key.size == blank_count
@@ -116,8 +121,7 @@ fn check_pages(source: Passage, paragraphs: [Tokens], made: Worksheet, blank_cou
   expect sections[0].ends_with("Code: {code}")
   for index, term in key {
     for entry in entries {
-      answers: List<Answer> = [Answer { line: 3, number: index + 1, text: entry }]
-      report = score.report(source, Paper { name: "Ada", code, code_line: 2, answers })
+      report = score.report(source, paper(code, [(index + 1, entry)]))
       expect report.lines()[0] == "Ada: {if entry == term { 1 } else { 0 }}/{key.size}"
     }
   }
@@ -125,8 +129,7 @@ fn check_pages(source: Passage, paragraphs: [Tokens], made: Worksheet, blank_cou
   // A blank accepts what any of its term's marks lists and what any of its term's blanks would
   // hide, and nothing else.
   for typed in vocabulary() {
-    answers = List.filled_by(key.size, at => Answer { line: 3, number: at + 1, text: typed })
-    report = score.report(source, Paper { name: "Ada", code, code_line: 2, answers })
+    report = score.report(source, paper(code, numbered(List.filled(key.size, typed[..]))))
     for index, term in key {
       is_hidden = base_form(typed) == term and paragraphs.any(tokens => {
         tokens.any(token => token.is_mark_of(term))
@@ -235,10 +238,6 @@ test "sheets keep the rules around starred terms, or are refused for the right r
   }
 }
 
-fn terms_on(made: Worksheet) -> List<Text> {
-  made.key_page.lines().filter_map(line => line.cut_text(". ").1).map(term => copy term)
-}
-
 test "by default, a sheet has the starred terms and half of the others, up to 10" {
   (stars, others, expected) = each(
     (0, 5, 3),
@@ -296,15 +295,17 @@ fn check_copying_the_key(text: Str) {
   var sheets = Batch(source, 1, 1) catch _ { return }
   made = sheets.make_next()
   typed = "Name: Ada\nCode: {made.code}\n{made.key_page.lines()[2]}"
-  [:paper(paper)] = papers.read(typed) else panic("a key's line is a numbered answer")
-  expect score.report(source, paper) == "Ada: 1/1\n"
+  [:paper(copied)] = papers.read(typed) else panic("a key's line is a numbered answer")
+  expect score.report(source, copied) == "Ada: 1/1\n"
 }
 
 test "copying the key earns the point, however the term is spelled" (scraps: List<Scrap>) {
   check_copying_the_key("{each("", "See ")}[{scraps.map(scrap => scrap.text).join("")}] here.")
 }
 
-test "and whatever characters it has" (term: Text) { check_copying_the_key("[{term}]") }
+test "copying the key earns the point, whatever characters the term has" (term: Text) {
+  check_copying_the_key("[{term}]")
+}
 
 // Many of these are one letter apart, and none is a swap of another.
 type Alike = nitrate | nitrite | nitride | citrate | titrate | hydride
@@ -343,10 +344,9 @@ fn expected_spelling(term: Alike, typed: Alike, key: [Alike], marks: [AlikeMark]
 fn check_forgiving(source: Passage, marks: [AlikeMark], made: Worksheet) {
   key = terms_on(made).filter_map(term => Alike.from_name(term))
   for typed in Alike.all {
-    answers = List.filled_by(key.size, at => Answer { line: 3, number: at + 1, text: typed.name })
-    paper = Paper { name: "Ada", code: made.code, code_line: 2, answers }
-    strict = score.report(source, paper)
-    forgiving = score.report(source, paper, forgive_slips: true)
+    handed_in = paper(made.code, numbered(List.filled(key.size, typed.name)))
+    strict = score.report(source, handed_in)
+    forgiving = score.report(source, handed_in, forgive_slips: true)
 
     // No word in the printed bank becomes right for another blank.
     if made.student_page.contains("* {typed.name}") { expect forgiving == strict }

@@ -9,7 +9,7 @@ test "case, spacing, hyphens, quotes and final punctuation don't matter" {
   expect vapor("smoke").accepts(phrase(typed))
 }
 
-test "anything else does" {
+test "an answer with other words or another spelling isn't accepted" {
   typed = each("smoke", "water", "watervapor", "water vapour", "not vapor", "vapor, smoke")
   expect not vapor("smoke").accepts(phrase(typed))
 }

@@ -56,7 +56,7 @@ test "a * that begins a mark is a star, whatever spaces are around it" {
   expect block.marks[0].star_line == line
 }
 
-test "any other * is plain text" {
+test "a * that isn't a mark's first character, or is its whole term, is plain text" {
   block = read(`* [*] [ * | star] [*.] [a*b | *c | !*d] ["*e"] [**] [* *f]`)[0]
   expect block.text == `* * * *. a*b "*e" * *f `
   expect texts(block.marks.map(mark => mark.term)) == ["*", "*", "*", "a*b", "*e", "*", "*f"]

@@ -23,7 +23,7 @@ test "however an answer is numbered, it's read exactly as typed" {
   expect outline("Name: A\nCode: x\n{label}{each(" ", "  ")}{answer}") == ["A x 7={answer}"]
 }
 
-test "it needs no space after the punctuation" {
+test "an answer needs no space after its number's punctuation" {
   label = each("7.", "7)", "7:", "7.)", "7).", "(7)", "(7).")
   answer = each("fog", "water vapor", "-40", ".5", "-ide")
   expect outline("Name: A\nCode: x\n{label}{answer}") == ["A x 7={answer}"]

@@ -7,7 +7,7 @@ test "a code is read in any case, and with letters for look-alike digits" {
   expect read(source, each("12-MFD9", "l2 mfd9", "I2mfd9")) == [0, 6]
 }
 
-test "nor may the code of a term with dashes, quotes or subscripts change" {
+test "the code of a term with dashes, quotes or subscripts never changes" {
   (term, code) = each(
     ("Water-Vapor", "1-K1HB"),
     ("acid–base", "1-P99S"),

@@ -56,7 +56,7 @@ fn all_texts(alphabet: Str, size: Int) -> List<Text> {
   shorter.flat_map(rest => alphabet.char_list().map(c => "{c}{rest}")) + [""]
 }
 
-// A slow model, which makes each slip that the ticket lists, with the letters a and b.
+// A slow model, which makes each of the four kinds of slip, with the letters a and b.
 fn all_slips(word: Str) -> Set<Text> {
   var made = Set<Text>()
   if word.size < 5 or word.has('1') { return made }

@@ -9,7 +9,7 @@ test "each term is listed once, in the order of first marks, and spelled as in t
     == ["*fog", "dew", "Earth", "ice"]
 }
 
-test "clashes are listed in that order too, without stars, even for one pair of blanks" {
+test "clashes are listed in the order of first marks, without stars, even for one pair of blanks" {
   text = "[ice age]\n\nx\n\n[*sea ice]\n\nx\n\n[ice cap]\n\nx\n\n[ice cap], [ice age], [sea ice] cap, sea ice age"
   expect notes_for(text) == [
     "ice age",
@@ -28,7 +28,7 @@ test "what's visible is listed only if every blank has a giveaway, and then for 
     == ["fog", `  Visible nearby: "foggy" in paragraph 1; "Fog" in paragraph 2`]
 }
 
-test "no line is wrapped" {
+test "no line about a term is wrapped" {
   source = Passage.read("# Fog\n[*fog]: foggy, fogs, fogbank, foghorn, fogbound, fogbow")
   expect report(source, Batch(source, 1, none), List.filled(30, [Size(0)])).lines() == [
     "*fog: sheets {List.filled_by(30, at => "{at + 1}").join(", ")}",
