@@ -37,6 +37,81 @@ test "a repeated sheet is pointed out" with scenarios {
   })
 }
 
+test "a repeated sheet has the same code and key" with scenarios {
+  with_tool(() => {
+    write_file("p", "Ice is a [solid | !gas].\n")
+    ran = run_command("make p --sheets 2 --only keys")
+    expect ran.exit_code == 0 and ran.stderr.contains("same blanks")
+    expect ran.stdout == """
+      Key to sheet 1    Code: 1-BXAD
+
+        1. solid
+
+      \u{c}Key to sheet 2    Code: 1-BXAD
+
+        1. solid
+
+      """
+  })
+}
+
+test "terms take turns beside a star, though one is marked in three paragraphs" with scenarios {
+  with_tool(() => {
+    write_file(
+      "p",
+      """
+        The [*sun] is hot.
+
+        All life is made of a [cell].
+
+        Instructions are in the [nucleus].
+
+        A membrane wraps each [cell].
+
+        Proteins come from a [ribosome].
+
+        A microscope shows a [cell].
+
+        Plants store sap in a [vacuole].
+        """,
+    )
+    expect run_command("make p --sheets 5 --blanks 3 --seed 4 --only keys") == CommandResult {
+      stdout: """
+        Key to sheet 1    Code: 52-9J9T
+
+          1. sun
+          2. nucleus
+          3. vacuole
+
+        \u{c}Key to sheet 2    Code: K-7BD0
+
+          1. sun
+          2. cell
+          3. ribosome
+
+        \u{c}Key to sheet 3    Code: 51-5DRZ
+
+          1. sun
+          2. nucleus
+          3. cell
+
+        \u{c}Key to sheet 4    Code: H2-EYMJ
+
+          1. sun
+          2. ribosome
+          3. vacuole
+
+        \u{c}Key to sheet 5    Code: 92-ZX63
+
+          1. sun
+          2. cell
+          3. vacuole
+
+        """,
+    }
+  })
+}
+
 test "make says why it can't make sheets" with scenarios {
   with_tool(() => {
     write_file("plain", "Ice.")
@@ -52,6 +127,15 @@ test "make says why it can't make sheets" with scenarios {
       == refusal(1, "found room for only 1 blank on a sheet. Ask for fewer, or mark more terms")
     expect run_command("make missing") == refusal(2, "missing: no such file or folder")
     expect run_command("make tiny --blanks 0").exit_code == 2
+  })
+}
+
+test "a wrong choice is refused if another of the term's marks accepts it" with scenarios {
+  with_tool(() => {
+    write_file("p", "Air is a [gas | vapor].\n\nSteam is a [gas | !Vapor].\n")
+    ran = run_command("make p")
+    expect ran.exit_code == 1 and ran.stderr.contains("p:3:")
+    expect ran.stdout == ""
   })
 }
 
@@ -88,6 +172,69 @@ test "a named form is hidden, listed in the key and accepted, but nothing is gue
     )
     expect run_command("score leaf answers")
       == CommandResult { stdout: "Ada: 1/1\nBen: 0/1\n  1. \"leave\" isn't accepted (key: leaf)\n" }
+  })
+}
+
+test "escaped signs are printed plainly, and a list is run together" with scenarios {
+  with_tool(() => {
+    write_file(
+      "p",
+      """
+        # Atoms
+
+        The atomic
+        \\# counts each [proton | !neutron].\\[1\\]
+
+        Steps:
+        1. Count.
+        2. Check.
+        """,
+    )
+    expect run_command("make p --sheets 1 --only sheets") == CommandResult {
+      stdout: """
+        Sheet 1    Code: 1-6XWB
+
+        Name: ____________________________    Date: ______________
+
+        Fill in each blank from the word bank. You won't need every word.
+
+        Atoms
+        -----
+
+        The atomic # counts each (1)______________.[1]
+
+        Steps: 1. Count. 2. Check.
+
+        Word bank
+        ---------
+        * neutron  * proton
+
+        """,
+    }
+  })
+}
+
+test "a key keeps only the capitals that belong to a term" with scenarios {
+  with_tool(() => {
+    write_file(
+      "p",
+      """
+        [Magma] rises. [DNA] twists. [Fe] rusts. [Newton | Newton] sat.
+        [Mercury] is small, and we can see Mercury at dusk.
+        """,
+    )
+    expect run_command("make p --sheets 1 --blanks 5 --only keys") == CommandResult {
+      stdout: """
+        Key to sheet 1    Code: Z-0N9X
+
+          1. magma
+          2. DNA
+          3. Fe
+          4. Newton
+          5. Mercury
+
+        """,
+    }
   })
 }
 

@@ -72,6 +72,53 @@ test "a paper that can't be scored is reported, and the others still are" with s
   })
 }
 
+test "loosely typed papers are scored, but not those with a repeated number or a wrong code"
+    with scenarios {
+  with_tool(() => {
+    write_file(
+      "p",
+      """
+        A low cloud is [fog]. Frozen water is [ice]. Grass collects [dew | !frost].
+        """,
+    )
+    write_file(
+      "a",
+      """
+        Name: Ada
+        Code: 7 mgvr
+        (3) Dew
+        1.) fog
+        2 - ice
+
+        Name: Ben
+        Code: 7-MGVR
+        1. fog
+        1. ice
+
+        Name: Cy
+        Code: 3-MGVR
+        1. fog
+
+        Name: Di
+        Code: 7-MGVR
+        1: ice
+        2. ?
+        3 frost
+        """,
+    )
+    ran = run_command("score p a")
+    expect ran.exit_code == 1 and ran.stderr.contains("2 papers")
+    expect ran.stdout == """
+      Ada: 3/3
+      Di: 0/3
+        1. "ice" isn't accepted (key: fog)
+        2. no answer (key: ice)
+        3. "frost" is a tempting wrong choice (key: dew)
+
+      """
+  })
+}
+
 test "a paper is scored though the next one begins with a mistake" with scenarios {
   with_tool(() => {
     start = each("Name Ben\nCode: sjn1-v5yf", "Code: sjn1-v5yf\nName: Ben")
@@ -340,6 +387,49 @@ test "spaces beside a hyphen don't lose the point, but a minus sign still counts
           4. "about -5" isn't accepted (key: about 5)
         Ben: 3/4
           3. "dew - piont" isn't accepted (key: dew point)
+
+        """,
+    }
+  })
+}
+
+test "a word that could be in the bank isn't read again" with scenarios {
+  with_tool(() => {
+    write_file(
+      "p",
+      """
+        Air cools to the [dew point].
+
+        Frost is [ice | !dew - point].
+
+        Stir the [acid - water] mix.
+        """,
+    )
+    write_file(
+      "a",
+      """
+        Name: Ada
+        Code: 7-DV41
+        1. dew - point
+        2. dew - point
+        3. acid - watter
+
+        Name: Ben
+        Code: 7-DV41
+        1. dew- piont
+        2. ice
+        3. acid-water
+        """,
+    )
+    expect run_command("score p a --forgive-slips") == CommandResult {
+      stdout: """
+        Ada: 1/3
+          1. "dew - point" isn't accepted (key: dew point)
+          2. "dew - point" is a tempting wrong choice (key: ice)
+          3. "acid - watter" is forgiven (spelling: acid - water)
+        Ben: 2/3
+          1. "dew- piont" is forgiven (spelling: dew point)
+          3. "acid-water" isn't accepted (key: acid - water)
 
         """,
     }

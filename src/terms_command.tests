@@ -109,6 +109,39 @@ test "a term is avoided if a word with another ending gives it away" with scenar
   })
 }
 
+test "more words count as visible than make terms clash" with scenarios {
+  with_tool(() => {
+    write_file(
+      "p",
+      """
+        Plants are [biotic]. Rocks are [abiotic].
+
+        A [decomposer] eats. Wood [decomposes].
+
+        Heat causes [*evaporation]. A puddle [evaporates].
+        """,
+    )
+    expect run_command("terms p --sheets 1 --blanks 5") == CommandResult {
+      stdout: """
+        biotic: sheet 1
+          Visible nearby: "abiotic" in paragraph 1
+        abiotic: sheet 1
+        decomposer: sheet 1
+          Visible nearby: "decomposes" in paragraph 2
+        decomposes: sheet 1
+          Visible nearby: "decomposer" in paragraph 2
+        *evaporation: sheet 1
+          Clashes with: evaporates
+          Visible nearby: "evaporates" in paragraph 3
+        evaporates: no sheet
+          Clashes with: evaporation
+          Visible nearby: "evaporation" in paragraph 3
+
+        """,
+    }
+  })
+}
+
 test "a term that's marked in several paragraphs leaves the others their turns" with scenarios {
   with_tool(() => {
     text = """
