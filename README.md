@@ -1,13 +1,82 @@
 # worksheets
 
-Turns a science passage with marked terms into several fill-in-the-blank worksheets, each with a
-word bank and a key, and scores students' typed answers.
+This command is for a teacher who wants fill-in-the-blank worksheets from a science passage. You
+mark the terms that could be blanks. It makes several different sheets, each with a word bank and a
+key, and avoids blanks that give one another away. It can then score your students' typed answers.
 
-    stet build -o tmp/worksheets
-    tmp/worksheets make examples/water-cycle.txt
-    tmp/worksheets make examples/water-cycle.txt --seed 7 --sheets 4 --blanks 6 --only keys
-    tmp/worksheets terms examples/water-cycle.txt
-    tmp/worksheets score examples/water-cycle.txt examples/answers.txt
+## An example
+Build the program once, in this folder, with `stet build -o tmp/worksheets`.
+
+In the passage, each term is in brackets. Another right answer follows `|`, and a tempting wrong one
+follows `| !`.
+
+    $ cat examples/short.txt
+    # Water on the Move
+
+    The sun heats the sea, and some water [evaporates | !melts].
+    High up, it cools and forms a [cloud | !rainbow]. When clouds
+    grow heavy, they drop [rain | snow | !sand]. The water may
+    freeze into a river of ice called a [glacier | !iceberg].
+
+`make` turns the passage into a sheet.
+
+    $ tmp/worksheets make examples/short.txt --sheets 1 --blanks 3 --only sheets
+    Sheet 1    Code: D-584N
+
+    Name: ____________________________    Date: ______________
+
+    Fill in each blank from the word bank. You won't need every word.
+
+    Water on the Move
+    -----------------
+
+    The sun heats the sea, and some water (1)______________. High up, it cools
+    and forms a cloud. When clouds grow heavy, they drop (2)______________. The
+    water may freeze into a river of ice called a (3)______________.
+
+    Word bank
+    ---------
+    * evaporates  * glacier     * iceberg     * melts       * rain
+    * sand
+
+The same options give the same sheet, so this prints its key.
+
+    $ tmp/worksheets make examples/short.txt --sheets 1 --blanks 3 --only keys
+    Key to sheet 1    Code: D-584N
+
+      1. evaporates
+      2. rain
+         Also accept: snow
+      3. glacier
+
+A student types their name, the sheet's code and their answers, and `score` checks them.
+
+    $ cat examples/short-answers.txt
+    Name: Ada
+    Code: D-584N
+    1. Evaporates
+    2. snow
+    3. iceberg
+
+    $ tmp/worksheets score examples/short.txt examples/short-answers.txt
+    Ada: 2/3
+      3. "iceberg" is a tempting wrong choice (key: glacier)
+
+For a class, run `tmp/worksheets make` with just your passage's file, which prints three sheets and
+then their keys. The rest of this page has the limits that you may meet, the finer rules, and what's
+proved and what's only tested. NOTES.md has the rules for rarer cases.
+
+## Limits that you may meet
+- Case never counts, so TT, Tt and tt are one term.
+- A pasted footnote like "[1]" is a mark, unless it's written `\[1\]`. Stars don't make italics, so
+  `[*Homo sapiens*]` is a starred term that ends in "*".
+- A line that begins with "# " is a heading, unless it's written `\#`. Lists are run together, like
+  the lines of any paragraph.
+- `--forgive-slips` can pass an opposite, like "abiotic" for `[biotic]`, or any other real word
+  that's one slip away, unless it's listed as wrong or could be in the bank.
+- A term in a starred term's sentence may get no turn. Rarely, a sheet repeats or has a giveaway
+  though a better set of blanks is left.
+- One byte that isn't UTF-8 stops a whole file from being read.
 
 ## Marking a passage
 Write UTF-8 text, with a blank line between paragraphs, and put brackets around each term that could
@@ -43,22 +112,27 @@ not for apostrophes. An unmarked `"greenhouse" effect` isn't hidden, but counts 
 
 ## Making sheets
 `make` prints the sheets and then their keys, each on its own page. Unless you say otherwise, there
-are 3 sheets from seed 1, with half of the blanks that would fit, up to 10.
+are 3 sheets from seed 1, with half of the blanks that would fit, up to 10. `--sheets` and
+`--blanks` change those numbers, and another `--seed` gives other sheets. `--only sheets` or
+`--only keys` prints just those pages.
+
+    tmp/worksheets make examples/water-cycle.txt --seed 7 --sheets 4 --blanks 6 --only keys
 
 - A blank hides its term all through its paragraph under one number, regular plurals and named forms
   included.
-- Blanks are spread out, and terms take turns from sheet to sheet. A turn belongs to the term,
-  whichever paragraph it's blanked in, and a term's paragraphs take turns too. With one blank a
-  sheet, and no star, giveaway or clash, no term has a second turn before each has had one.
-- Blanks that overlap, share an answer or suggest each other, like "water" and "water vapor", are
-  never on the same sheet.
-- A blank is avoided if its answer or a related word is still visible nearby. If it's needed to fill
-  a sheet, or to make it differ from the others, the key says what's visible and where.
+- Blanks that overlap, share an answer or suggest each other, like "water" and "water vapor",
+  *clash*. They're never on the same sheet.
+- A blank has a *giveaway* if its answer or a related word is still visible nearby, and is then
+  avoided. If it's needed to fill a sheet, or to make it differ from the others, the key says what's
+  visible and where.
 - Related words are guessed from their spelling. Among others, two words are related if they're the
   same once each has lost one of these endings, or none: e, es, s, ed, ing, er, ers, or, ors, al,
   ic, ity, ism. What's left must have four letters or more, or be the answer's whole word of three.
   The guess misses some relatives, like "erode" for `[erosion]`, and reports some chance likenesses,
   like "started" for `[star]`.
+- Blanks are spread out, and terms take turns from sheet to sheet. A turn belongs to the term,
+  whichever paragraph it's blanked in, and a term's paragraphs take turns too. With one blank a
+  sheet, and no star, giveaway or clash, no term has a second turn before each has had one.
 
 ## Starring the terms that matter
 `terms` shows where each term went, so that you needn't read every key. It takes `--sheets`,
@@ -135,11 +209,14 @@ accepted one then earns its point, and gets a line with the right spelling.
 - A blank's wrong choice is never forgiven, and nor is a word that could be in the sheet's bank. So
   to keep "nitrite" from passing for "nitrate", write `[nitrate | !nitrite]`.
 
+## Exit codes
 The exit code is 1 for a mistake in a file, stars that clash, or too many or too few blanks, 2 for a
 wrong option or a file that can't be read, and 3 if output was lost.
 
-## What's proved, and what isn't
-Proved, for every passage that's accepted, starting from its words and marks:
+## What's proved, and what's only tested
+A rule that's proved has been checked by the compiler for every input, while one that's tested has
+been tried on examples. These rules are proved for every passage that's accepted, starting from its
+words and marks:
 - **Choices.** Each mark makes a blank, and each blank has a mark. A blank accepts just its term,
   the forms and answers that you gave for it, and any form that one of the term's blanks hides. Its
   wrong choices are just the listed ones, and none of them is also accepted.
@@ -156,7 +233,7 @@ Proved, for every passage that's accepted, starting from its words and marks:
 - **Where a term went.** Among the sheets that it's given, `terms` finds exactly those that have a
   blank for the term.
 - **Giveaways.** When a paragraph is searched for an answer, the exact answer is never missed.
-- **The bank** has exactly one right word for each blank.
+- **The bank.** A sheet's bank has exactly one right word for each blank.
 - **The pages.** Each appearance of a blank's term is printed as a gap of its own, with the number
   that its answer has on the key. The sheet and the key carry the same code, and it leads back to
   their blanks, in order, while the passage is unchanged.
@@ -170,28 +247,33 @@ Proved, for every passage that's accepted, starting from its words and marks:
   an accepted answer, unless it's one of the blank's wrong choices or could be in the bank. So no
   word that's in the bank is forgiven. That's tried as it's typed, and then as it's read again.
 
-The proofs are about runs that finish, and don't rule out every crash. These are only tested:
-- **Reading:** both files, telling papers apart, splitting text into words and letters, ignoring
-  case, spaces, hyphens and punctuation, and which spaces go when an answer is read again. All of
-  the above relies on that, for what counts as an appearance of a term, as the same answer, or as a
-  word that's made of letters alone.
-- **Marks:** that a star is read and changes no word or blank, that a term which is split at the end
-  of a line or partly in quotes is refused, and that a passage is refused only when it has a
-  mistake.
-- **Printing:** wrapping lines, the bank's columns, the spelling of a term in the bank and the key,
-  the notes under a key's answers, the lines for misses, the order of the lines under a score and
-  the spelling in a forgiven one, and the command line, with which pages it prints.
-- **The rest of `terms`:** that it's given the same sheets as `make`, which terms it lists and in
-  what order, their clashes and giveaways, and printing its lines.
-- **Choosing:** how many blanks fit, how many a sheet has by default, spreading them out, taking
-  turns, avoiding giveaways, and keeping apart blanks that suggest each other or share an answer
-  other than a term. So are numbering them in reading order, which wrong choices go in the bank,
-  where a starred term is blanked, and that stars are refused only for the three reasons above.
-- **The rest of noticing giveaways:** related words, answers that quotes interrupt, which paragraphs
-  and answers are searched, and leaving out what a blank hides.
-- **Codes that are mistyped, or read after the passage has changed.** It's proved that the blanks
-  which are found have the code's checksum, but other blanks can have it too (see NOTES.md).
-- **That a seed repeats its sheets.** The compiler does check that the code which makes a batch
-  can't read the clock, a file or fresh random numbers.
+The proofs are about runs that finish, and don't rule out every crash. The rest is only tested:
+- **Reading.** Tests cover reading both files, telling papers apart, and splitting text into words
+  and letters. They also cover ignoring case, spaces, hyphens and punctuation, and which spaces go
+  when an answer is read again. All of the proofs rely on that reading, for what counts as an
+  appearance of a term, as the same answer, or as a word that's made of letters alone.
+- **Marks.** Tests check that a star is read and changes no word or blank. They check that a term is
+  refused if it's split at the end of a line or partly in quotes, and that a passage is refused only
+  when it has a mistake.
+- **Printing.** Tests cover wrapping lines, the bank's columns, a term's spelling in the bank and
+  the key, and the notes under a key's answers. Under a score, they cover the lines for misses, the
+  order of the lines and the spelling in a forgiven one. They also cover the command line, and which
+  pages it prints.
+- **The rest of `terms`.** Tests check that it's given the same sheets as `make`, which terms it
+  lists and in what order, their clashes and giveaways, and how its lines are printed.
+- **Choosing.** Tests cover how many blanks fit, how many a sheet has by default, spreading them
+  out, taking turns, avoiding giveaways, and keeping apart blanks that suggest each other or share
+  an answer other than a term. They also cover numbering blanks in reading order, which wrong
+  choices go in the bank, where a starred term is blanked, and that stars are refused only for the
+  three reasons above.
+- **The rest of noticing giveaways.** Tests cover related words, answers that quotes interrupt,
+  which paragraphs and answers are searched, and leaving out what a blank hides.
+- **Wrong codes.** Tests try codes that are mistyped, or read after the passage has changed. It's
+  proved that the blanks which are found have the code's checksum, but other blanks can have it too
+  (see NOTES.md).
+- **Seeds.** Tests check that a seed repeats its sheets. The compiler does check that the code which
+  makes a batch can't read the clock, a file or fresh random numbers.
 
 Tests also check the printed pages and scores of generated passages against a separate model.
+
+To check all of this, run `stet prove --thorough` and then `stet test --thorough --scripts`.

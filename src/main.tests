@@ -88,3 +88,31 @@ test "a reader that goes away ends the tool with 141" with scenarios {
     expect process.wait_for_exit(1m) == 141
   })
 }
+
+const readme: Str = embed "../README.md"
+const short_passage: Str = embed "../examples/short.txt"
+const short_answers: Str = embed "../examples/short-answers.txt"
+
+fn is_in_readme(command: Str, output: Str) -> Bool {
+  shown = output.lines().map(line => if line.is_empty() { "\n" } else { "    {line}\n" })
+  readme.contains("\n    $ {command}\n{shown.join("")}\n")
+}
+
+test "the example in README.md runs as it's shown" with scenarios {
+  with_tool(() => {
+    (passage_file, answers_file) = ("examples/short.txt", "examples/short-answers.txt")
+    write_file(passage_file, short_passage)
+    write_file(answers_file, short_answers)
+    expect is_in_readme("cat {passage_file}", short_passage)
+    expect is_in_readme("cat {answers_file}", short_answers)
+
+    arguments = each(
+      "make {passage_file} --sheets 1 --blanks 3 --only sheets",
+      "make {passage_file} --sheets 1 --blanks 3 --only keys",
+      "score {passage_file} {answers_file}",
+    )
+
+    [printed] = pages_of(arguments) else panic("each of these prints one page")
+    expect is_in_readme("tmp/worksheets {arguments}", printed)
+  })
+}
