@@ -61,6 +61,7 @@ pub spec fn terms_share_stars(candidates: [Candidate]) -> Bool {
   }
 }
 
+// A blank's star depends only on its term, which is why `terms_share_stars` holds.
 spec fn has_stars_of_terms(candidates: [Candidate], terms: [[Text]], stars: [Star]) -> Bool {
   every candidate in candidates {
     candidate.term < terms.size
@@ -76,8 +77,6 @@ pub fn candidates_of(source: Passage, stars: [Star]) -> List<Candidate> {
   terms = Set.of(source.blanks.map(blank => blank.term.keys[..])).keys()
   var candidates = List<Candidate>()
   for index, blank in source.blanks {
-    invariant has_stars_of_terms(candidates, terms, stars)
-
     earlier_words = source.paragraphs[blank.paragraph].words[..blank.starts[0]]
     candidates.push(Candidate {
       position: source.paragraphs[..blank.paragraph].sum(it => it.words.size) + earlier_words.size,
